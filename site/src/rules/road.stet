@@ -1,0 +1,74 @@
+// The three roads to market. The rougher a road is, the shorter it is.
+import ./surface { Surface, patch_length }
+
+// A road has three tracks side by side. Track 0 is the far one, at the top of the screen.
+pub const track_count = 3
+pub type Track = Int where 0 <= it < track_count
+
+pub table Road | title: Str       | advice: Str                         | hill_height: F64 {
+  lane         | "Dairy Lane"     | "The long way, over kindly cobbles" | 0.35
+  boardwalk    | "Mill Boardwalk" | "Loose planks along the river"      | 0.15
+  wood         | "Oak Hollow"     | "The short cut. Mind the roots"     | 0.6
+}
+
+// Each row of a map is a track, and each character is a patch.
+const lane_map = read_map([
+  "....oooooo.......======........oooooooo.....^^^......=======........oooooo...=====........",
+  "........oooooo.......oooooo..=====.......oooooo....oooo......======.....oooooooo...ooo....",
+  ".............====........^^.......======.......=====.....^^^.....ooooo.^^^.....ooooo......",
+])
+
+const boardwalk_map = read_map([
+  "....=======....ooooo...^^^....========...oooo..^^^^....======..ooooooo.....",
+  ".....oooo..========..ooooo..======...^^^...=======..ooooo...=======.==.....",
+  ".........^^^.....=======...oooooo..======....oooooo..^^^..ooooo..=====.....",
+])
+
+const wood_map = read_map([
+  "....^^^^...ooooo..^^^^^...=====..^^^^^..oooo.^^^^..=====....",
+  ".....====..^^^^...=====..^^^^..ooooo..^^^^^..=====.^^^^.....",
+  "....ooooo...=====..^^^..oooo..^^^^^..=====..^^^^.ooooooo....",
+])
+
+table read_patch(mark: u8) -> Surface {
+  'o'  => :cobbles
+  '='  => :planks
+  '^'  => :roots
+  else => :smooth
+}
+
+fn read_map(rows: [Str]) -> List<List<Surface>> { rows.map(row => row.bytes.map(read_patch)) }
+
+pub fn Road.patches(self, track: Track) -> [Surface] {
+  match self {
+    :lane => lane_map[track]
+    :boardwalk => boardwalk_map[track]
+    :wood => wood_map[track]
+  }
+}
+
+pub fn Road.length(self) -> F64 { F64(@patches(0).size) * patch_length }
+
+// The ground is smooth beyond both ends of the road.
+pub fn Road.surface(self, track: Track, distance: F64) -> Surface {
+  @patches(track).get((distance / patch_length).floor().to_int_clamped()) else :smooth
+}
+
+// The height of the bumps under a wheel. `across` is a track's number, or lies between two.
+pub fn Road.bump_height(self, across: F64, distance: F64) -> F64 {
+  far = across.floor().to_int_clamped(0, track_count - 2)
+  nearness = (across - F64(far)).clamp(0.0, 1.0)
+  @surface(far, distance).height(distance) * (1.0 - nearness)
+    + @surface(far + 1, distance).height(distance) * nearness
+}
+
+const meters_per_radian = 8.0
+
+// Hills change the bicycle's speed, but are too gentle to shake anything.
+pub fn Road.elevation(self, distance: F64) -> F64 {
+  @hill_height * (1.0 - (distance / meters_per_radian).cos())
+}
+
+pub fn Road.slope(self, distance: F64) -> F64 {
+  @hill_height * (distance / meters_per_radian).sin() / meters_per_radian
+}
