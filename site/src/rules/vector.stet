@@ -1,0 +1,7 @@
+// A position, a velocity or an acceleration, with x toward the market and y up.
+pub data Vector { x: F64 = 0.0, y: F64 = 0.0 }
+pub Vector is vector
+
+pub fn Vector.new(x: F64, y: F64) -> Vector { Vector { x, y } }
+
+pub fn Vector.length(self) -> F64 { (@x * @x + @y * @y).sqrt() }
