@@ -3,10 +3,10 @@
 // Churning is the distance that the load has moved inside its jar, in micrometers.
 
 pub table Stage | label: Str      | begins_at: Int | ends_at: Int {
-  runny         | "Runny cream"   | 0              | 2_000_000
-  thick         | "Thick cream"   | 2_000_000      | 3_500_000
-  whipped       | "Whipped cream" | 3_500_000      | 4_000_000
-  butter        | "Butter"        | 4_000_000      | 7_000_000
+  runny         | "Runny cream"   | 0              | 5_000_000
+  thick         | "Thick cream"   | 5_000_000      | 8_500_000
+  whipped       | "Whipped cream" | 8_500_000      | 9_300_000
+  butter        | "Butter"        | 9_300_000      | 15_300_000
 }
 
 // The lump is small when the cream breaks, and gathers the rest of the fat as it's knocked about.

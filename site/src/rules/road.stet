@@ -20,7 +20,7 @@ const lane_map = read_map([
 
 const boardwalk_map = read_map([
   "....=======....ooooo...^^^....========...oooo..^^^^....======..ooooooo.....",
-  ".....oooo..========..ooooo..======...^^^...=======..ooooo...=======.==.....",
+  ".....oooo..========..ooooo..======...^^^...=======..ooooo...====..^^^^.....",
   ".........^^^.....=======...oooooo..======....oooooo..^^^..ooooo..=====.....",
 ])
 

@@ -8,8 +8,8 @@ pub const patch_length = 3.0
 pub table Surface | label: Str | spacing: F64 | tallest: F64 | drag: F64 {
   smooth          | "Smooth"   | 3.0          | 0.0          | 0.0
   cobbles         | "Cobbles"  | 0.5          | 0.03         | 0.04
-  planks          | "Planks"   | 0.75         | 0.06         | 0.06
-  roots           | "Roots"    | 1.5          | 0.13         | 0.1
+  planks          | "Planks"   | 1.0          | 0.08         | 0.06
+  roots           | "Roots"    | 1.5          | 0.12         | 0.1
 }
 
 // The height of the ground at `distance` along the road, if it has this surface there.

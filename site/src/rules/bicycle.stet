@@ -1,0 +1,90 @@
+// How the bicycle moves over the road, in meters and seconds.
+import ./road { Road, Track, track_count }
+import ./surface { Surface }
+import ./ticks { tick_seconds }
+import ./vector { Vector }
+
+pub const gravity = 9.8
+pub const wheelbase = 1.15
+
+pub table Lean | amount: F64 {
+  back         | -1.0
+  upright      | 0.0
+  forward      | 1.0
+}
+
+// What the rider is doing. `track` is the one that she's steering for.
+pub data Controls { is_pedaling: Bool = false, lean: Lean = :upright, track: Track = 1 }
+
+// One end of the frame, which rides on its wheel as on a spring. Its height is zero at rest on
+// smooth ground.
+pub data End { height: F64 = 0.0, climb: F64 = 0.0, acceleration: F64 = 0.0, ground: F64 = 0.0 }
+
+fn End.roll_onto(edit self, ground: F64, stiffness: F64) {
+  damping = 0.5 * stiffness.sqrt()
+  ground_climb = (ground - @ground) / tick_seconds
+  push = stiffness * (ground - @height) + damping * (ground_climb - @climb)
+
+  // The road can't pull a wheel down, so it flies off the top of a bump.
+  @acceleration = max(push, -gravity)
+  @climb += @acceleration * tick_seconds
+  @height += @climb * tick_seconds
+  @ground = ground
+}
+
+pub data Bicycle {
+  // This is where the rear wheel is.
+  distance: F64 = 0.0,
+  speed: F64 = 0.0,
+  // This is a track's number, or lies between two, and `swerve` is how fast it's changing.
+  across: F64 = 1.0,
+  swerve: F64 = 0.0,
+  lean: F64 = 0.0,
+  crank_angle: F64 = 0.0,
+  rear: End = End {},
+  front: End = End {},
+}
+
+pub fn Bicycle.roll(edit self, road: Road, controls: Controls) {
+  @lean += (controls.lean.amount - @lean) * 9.0 * tick_seconds
+  @steer_for(controls.track)
+  @drive(road, controls.is_pedaling)
+
+  // The end that carries the rider slams into the bumps, and the other floats over them.
+  @rear.roll_onto(road.bump_height(@across, @distance), 1100.0 * (-0.5 * @lean).exp())
+  @front.roll_onto(road.bump_height(@across, @distance + wheelbase), 280.0 * (1.3 * @lean).exp())
+}
+
+fn Bicycle.steer_for(edit self, track: Track) {
+  @swerve += (60.0 * (F64(track) - @across) - 13.0 * @swerve) * tick_seconds
+  @across += @swerve * tick_seconds
+}
+
+// She can stand on the pedals when she leans forward, and barely reach them when she leans back.
+fn Bicycle.drive(edit self, road: Road, is_pedaling: Bool) {
+  effort = if is_pedaling { 3.1 + 1.1 * @lean } else { -0.8 }
+  drag = (0.6 + @surface_on(road).drag) * @speed
+  @speed = max(@speed + (effort - drag - gravity * road.slope(@distance)) * tick_seconds, 0.0)
+  @distance += @speed * tick_seconds
+  if is_pedaling { @crank_angle += (2.0 + 1.3 * @speed) * tick_seconds }
+}
+
+pub fn Bicycle.nearest_track(self) -> Track { @across.round().to_int_clamped(0, track_count - 1) }
+
+pub fn Bicycle.surface_on(self, road: Road) -> Surface { road.surface(@nearest_track(), @distance) }
+
+pub fn Bicycle.is_gliding(self) -> Bool { @rear.acceleration == 0.0 and @front.acceleration == 0.0 }
+
+// The rack rises with the rear wheel, and swings to and fro as the frame pitches. The bicycle's
+// speed is no part of this.
+pub fn Bicycle.rack_acceleration(self) -> Vector {
+  Vector(0.6 * (@rear.acceleration - @front.acceleration), @rear.acceleration)
+}
+
+// A lump that strikes the glass at this velocity makes the bicycle lurch, buck and swerve.
+pub fn Bicycle.take_knock(edit self, knock: Vector) {
+  @speed = max(@speed + 0.25 * knock.x, 0.0)
+  @rear.climb += 0.3 * knock.y
+  @front.climb -= 0.17 * knock.x
+  @swerve += 4.0 * knock.x
+}

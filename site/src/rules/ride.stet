@@ -1,0 +1,50 @@
+// One ride from the dairy to the market. This ties the bicycle to its load, and states the game's
+// rules.
+import ./basket { Basket }
+import ./bicycle { Bicycle, Controls }
+import ./eggs { Eggs, jolt_limit }
+import ./jar { Jar, micrometers_between }
+import ./road { Road }
+import ./vector { Vector }
+
+pub type Ride {
+  pub readonly road: Road,
+  pub readonly ticks: Int = 0,
+  pub readonly bicycle: Bicycle = Bicycle {},
+  pub readonly jar: Jar = Jar(),
+  pub readonly basket: Basket = Basket {},
+  pub readonly eggs: Eggs = Eggs(),
+  // This is how the lump struck the glass in the latest tick.
+  pub readonly knock: Vector = Vector {},
+}
+  // Only movement inside the jar counts as churning.
+  claim every method {
+    @jar.cream.churning - old @jar.cream.churning <= micrometers_between(old @jar.load, @jar.load)
+  }
+  claim every method {
+    if @jar.load == old @jar.load { identical(@jar.cream, old @jar.cream) }
+  }
+  // The cream passes through its stages in order, and never goes back.
+  claim every method { 0 <= Int(@jar.cream.stage) - Int(old @jar.cream.stage) <= 1 }
+  claim every method { @jar.cream.churning >= old @jar.cream.churning }
+  claim every method { @jar.cream.butter_grams() >= old @jar.cream.butter_grams() }
+  // An egg breaks only when the basket's own jolt passes the marked limit.
+  claim every method { @eggs.whole == old @eggs.whole or @basket.jolt > jolt_limit }
+
+pub fn Ride.new(road: Road) -> Ride { Ride { road } }
+
+pub fn Ride.has_arrived(self) -> Bool { @bicycle.distance >= @road.length() }
+
+pub fn Ride.tick(edit self, controls: Controls) {
+  // Smooth speed earns nothing.
+  claim if @bicycle.is_gliding() and old @jar.is_still() {
+    @jar.is_still() and identical(@jar.cream, old @jar.cream)
+  }
+
+  @ticks += 1
+  @bicycle.roll(@road, controls)
+  @knock = @jar.shake(@bicycle.rack_acceleration())
+  @bicycle.take_knock(@knock)
+  @basket.follow(@bicycle.front)
+  @eggs.feel(@basket.jolt)
+}

@@ -1,0 +1,73 @@
+import ./bicycle { Lean, wheelbase }
+import ./cream { Stage }
+import ./riders { ride_to_market, skillful }
+import ./road { Track }
+import ./ticks { ticks_per_second }
+
+fn steadily(road: Road, lean: Lean) -> Ride {
+  ride_to_market(road, _ => Controls { is_pedaling: true, lean })
+}
+
+test "nothing that she does on a smooth track churns the cream" (moves: List<(Bool, Lean)>) {
+  var ride = Ride(:lane)
+
+  // The lane's near track is smooth for 39 meters.
+  while ride.bicycle.distance + wheelbase < 38.9 {
+    (is_pedaling, lean) = moves.get(ride.ticks / 40) else (true, Lean.forward)
+    ride.tick(Controls { is_pedaling, lean, track: 2 })
+  }
+
+  expect ride.jar.cream.churning == 0 and ride.eggs.whole == 6
+}
+
+test "a skillful rider brings all the butter and all the eggs within a minute" {
+  ride = ride_to_market(each(Road.lane, Road.boardwalk, Road.wood), skillful)
+  expect ride.jar.cream.butter_grams() == 250
+  expect ride.eggs.whole == 6
+  expect ride.ticks < 60 * ticks_per_second
+}
+
+test "no one way of sitting does everything" {
+  road = each(Road.lane, Road.boardwalk, Road.wood)
+  expect steadily(road, :back).ticks > 60 * ticks_per_second
+  expect steadily(road, :forward).eggs.whole == 0
+  upright = steadily(road, :upright)
+  expect upright.eggs.whole < 6 or upright.jar.cream.butter_grams() < 250
+}
+
+test "a beginner who only pedals down the lane still hears the cream break" {
+  expect steadily(:lane, :upright).jar.cream.stage == :butter
+}
+
+test "the lump knocks the bicycle off its line, and cream never does" {
+  var ride = Ride(:boardwalk), widest_swerve = 0.0
+  while not ride.has_arrived() {
+    ride.tick(Controls { is_pedaling: true })
+    widest_swerve = max(widest_swerve, (ride.bicycle.across - 1.0).abs())
+    expect ride.jar.cream.stage == :butter or widest_swerve == 0.0
+  }
+
+  expect 0.1 < widest_swerve < 0.5
+}
+
+test "the lump and the bicycle don't keep shaking each other once she has stopped" {
+  var ride = Ride(:wood)
+  while ride.knock.length() < 0.5 { ride.tick(skillful(ride)) }
+  rest = Controls { lean: each(Lean.back, Lean.upright, Lean.forward) }
+  for _ in 0..20 * ticks_per_second { ride.tick(rest) }
+  (churning, distance) = (ride.jar.cream.churning, ride.bicycle.distance)
+  for _ in 0..10 * ticks_per_second { ride.tick(rest) }
+  expect ride.jar.cream.churning == churning and churning < Stage.butter.ends_at
+  expect ride.bicycle.distance == distance
+}
+
+test "however she rides, she stays on the road" (road: Road, moves: List<Controls>) {
+  var ride = Ride(road)
+  for controls in moves {
+    for _ in 0..ticks_per_second {
+      ride.tick(controls)
+      expect -0.5 < ride.bicycle.across < 2.5
+      expect ride.bicycle.rear.height.abs() < 1.0 and ride.bicycle.front.height.abs() < 1.0
+    }
+  }
+}
