@@ -1,0 +1,74 @@
+// What the customer pays for a delivery, in pence.
+import ./cream { Stage, whole_lump_grams }
+import ./eggs { eggs_packed }
+import ./ride { Ride }
+import ./ticks { ticks_per_second }
+
+// The market bell rings this long after the rider sets off.
+pub const bell_seconds = 60
+
+pub const pence_per_gram = 2
+pub const pence_per_egg = 40
+pub const tip_per_second = 5
+
+pub type Grams = Int where 0 <= it <= whole_lump_grams
+pub type EggCount = Int where 0 <= it <= eggs_packed
+
+// `seconds` are whole ones, as a clock shows them.
+pub data Delivery { stage: Stage, grams: Grams, eggs: EggCount, seconds: Size }
+
+pub fn delivery_of(ride: Ride) -> Delivery {
+  Delivery {
+    stage: ride.jar.cream.stage,
+    grams: ride.jar.cream.butter_grams(),
+    eggs: ride.eggs.whole,
+    seconds: ride.ticks / ticks_per_second,
+  }
+}
+
+pub fn Delivery.jar_pence(self) -> Int {
+  match @stage {
+    :runny => 20
+    :thick => 40
+    :whipped => 80
+    :butter => @grams * pence_per_gram
+  }
+}
+
+pub fn Delivery.egg_pence(self) -> Int { @eggs * pence_per_egg }
+
+pub fn Delivery.seconds_to_spare(self) -> Int { max(bell_seconds - @seconds, 0) }
+
+pub fn Delivery.tip_pence(self) -> Int {
+  // The customer ordered butter, so hurrying there with cream earns no tip.
+  claim (result > 0) == (@stage == :butter and @seconds < 60)
+
+  if @stage == :butter { @seconds_to_spare() * tip_per_second } else { 0 }
+}
+
+pub fn Delivery.total_pence(self) -> Int { @jar_pence() + @egg_pence() + @tip_pence() }
+
+// Nobody is paid less for bringing more, or for bringing it sooner.
+pub proof fn better_pays_no_less(worse: Delivery, better: Delivery) {
+  require Int(better.stage) >= Int(worse.stage) and better.grams >= worse.grams
+  require better.stage != :butter or better.grams >= 100
+  require better.eggs >= worse.eggs and better.seconds <= worse.seconds
+
+  claim better.total_pence() >= worse.total_pence()
+}
+
+pub table Rosette | label: Str {
+  butter          | "A full pat of butter"
+  eggs            | "Every egg whole"
+  bell            | "Butter before the bell"
+}
+
+pub fn Delivery.wins(self, rosette: Rosette) -> Bool {
+  match rosette {
+    :butter => @grams == whole_lump_grams
+    :eggs => @eggs == eggs_packed
+    :bell => @tip_pence() > 0
+  }
+}
+
+pub fn pounds(pence: Int) -> Text { "£{pence / 100}.{(pence % 100).zero_pad(2)}" }
