@@ -5,6 +5,7 @@ import ./bicycle { Bicycle, Controls }
 import ./eggs { Eggs, jolt_limit }
 import ./jar { Jar, micrometers_between }
 import ./road { Road }
+import ./trace { Sample, Trace }
 import ./vector { Vector }
 
 pub type Ride {
@@ -14,6 +15,7 @@ pub type Ride {
   pub readonly jar: Jar = Jar(),
   pub readonly basket: Basket = Basket {},
   pub readonly eggs: Eggs = Eggs(),
+  pub readonly trace: Trace = Trace(),
   // This is how the lump struck the glass in the latest tick.
   pub readonly knock: Vector = Vector {},
 }
@@ -41,10 +43,22 @@ pub fn Ride.tick(edit self, controls: Controls) {
     @jar.is_still() and identical(@jar.cream, old @jar.cream)
   }
 
+  meter = @bicycle.distance.floor().to_int_clamped().to_size_clamped()
+  surface = @bicycle.surface_on(@road)
+  (load_before, eggs_before) = (@jar.load, @eggs.whole)
+
   @ticks += 1
   @bicycle.roll(@road, controls)
   @knock = @jar.shake(@bicycle.rack_acceleration())
   @bicycle.take_knock(@knock)
   @basket.follow(@bicycle.front)
   @eggs.feel(@basket.jolt)
+
+  @trace.note(meter, Sample {
+    surface,
+    stage: @jar.cream.stage,
+    slosh: micrometers_between(load_before, @jar.load),
+    hardest_jolt: @basket.jolt,
+    eggs_broken: eggs_before - @eggs.whole,
+  })
 }
