@@ -9,3 +9,10 @@ test "the lane runs between a blue sky and a green verge" {
   expect sky.b > sky.g > sky.r
   expect tab.color_at(css(".scene"), 600.0, 652.0) == TestColor { r: 130, g: 178, b: 88, a: 255 }
 }
+
+test "the rider starts with half a jar of white cream" {
+  tab = open_tab("/")
+  wait(100ms)
+  expect tab.color_at(css(".scene"), 234.0, 462.0) == TestColor { r: 255, g: 255, b: 255, a: 255 }
+  expect tab.color_at(css(".scene"), 234.0, 428.0) == TestColor { r: 143, g: 188, b: 203, a: 255 }
+}

@@ -1,6 +1,7 @@
 // The whole picture of a ride, from the back to the front.
 import ../rules/ride { Ride }
 import ./camera { following }
+import ./cyclist
 import ./landscape
 import ./pen { Pen }
 import ./roadway
@@ -9,5 +10,8 @@ import ./roadway
 pub fn draw(pen: Pen, ride: Ride, seconds: F64) {
   camera = following(pen, ride.road, ride.bicycle.distance)
   landscape.draw(pen, camera, ride.road, seconds)
-  camera.shoot(pen, () => { roadway.draw(pen, camera, ride.road) })
+  camera.shoot(pen, () => {
+    roadway.draw(pen, camera, ride.road)
+    cyclist.draw(pen, ride)
+  })
 }
