@@ -28,3 +28,9 @@ canvas { display: block; }
   width: 100%;
   height: 100%;
 }
+
+.panel { border-radius: 16px; background: var(--paper); box-shadow: 0 3px 0 #3b2a2033; }
+
+@media (pointer: coarse) {
+  .keys-only { display: none; }
+}

@@ -1,14 +1,24 @@
 // Butter by Bicycle: ride a jar of cream to market over the roughest road you dare.
 import ./art/scene
-import ./rules/ride { Ride }
+import ./controls
+import ./game
 import ./views/canvas { Canvas }
+import ./views/riding { Riding }
 
 view Page() {
-  <main class="light">
+  <main class="light" on.keydown={press_key(event)} on.keyup={controls.release(event.code)}>
     <Canvas
       class="scene"
-      aria-label="The road to market"
-      on.paint={scene.draw(value.pen, Ride(:lane), value.seconds)}
+      aria-label="A rider on {game.ride.road.title}, with a jar behind her and eggs in front"
+      on.paint={scene.draw(value.pen, game.ride, value.seconds)}
     />
+    <Riding/>
   </main>
+}
+
+fn press_key(event: KeyEvent) {
+  if event.ctrl or event.meta or event.alt { return }
+  move = controls.move_for_key(event.code) else return
+  event.prevent_default()
+  controls.press(event.code, move)
 }

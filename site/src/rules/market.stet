@@ -2,7 +2,6 @@
 import ./cream { Stage, whole_lump_grams }
 import ./eggs { eggs_packed }
 import ./ride { Ride }
-import ./ticks { ticks_per_second }
 
 // The market bell rings this long after the rider sets off.
 pub const bell_seconds = 60
@@ -22,7 +21,7 @@ pub fn delivery_of(ride: Ride) -> Delivery {
     stage: ride.jar.cream.stage,
     grams: ride.jar.cream.butter_grams(),
     eggs: ride.eggs.whole,
-    seconds: ride.ticks / ticks_per_second,
+    seconds: ride.seconds(),
   }
 }
 

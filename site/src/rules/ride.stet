@@ -5,12 +5,14 @@ import ./bicycle { Bicycle, Controls }
 import ./eggs { Eggs, jolt_limit }
 import ./jar { Jar, micrometers_between }
 import ./road { Road }
+import ./ticks { ticks_per_second }
 import ./trace { Sample, Trace }
 import ./vector { Vector }
 
 pub type Ride {
   pub readonly road: Road,
-  pub readonly ticks: Int = 0,
+  // The clock starts when the bicycle first moves.
+  pub readonly ticks: Size = 0,
   pub readonly bicycle: Bicycle = Bicycle {},
   pub readonly jar: Jar = Jar(),
   pub readonly basket: Basket = Basket {},
@@ -37,6 +39,12 @@ pub fn Ride.new(road: Road) -> Ride { Ride { road } }
 
 pub fn Ride.has_arrived(self) -> Bool { @bicycle.distance >= @road.length() }
 
+pub fn Ride.seconds(self) -> Size { @ticks / ticks_per_second }
+
+pub fn Ride.meters_to_go(self) -> Int {
+  (@road.length() - @bicycle.distance).ceil().to_int_clamped(low: 0)
+}
+
 pub fn Ride.tick(edit self, controls: Controls) {
   // Smooth speed earns nothing.
   claim if @bicycle.is_gliding() and old @jar.is_still() {
@@ -47,8 +55,8 @@ pub fn Ride.tick(edit self, controls: Controls) {
   surface = @bicycle.surface_on(@road)
   (load_before, eggs_before) = (@jar.load, @eggs.whole)
 
-  @ticks += 1
   @bicycle.roll(@road, controls)
+  if @bicycle.distance > 0.0 { @ticks += 1 }
   @knock = @jar.shake(@bicycle.rack_acceleration())
   @bicycle.take_knock(@knock)
   @basket.follow(@bicycle.front)

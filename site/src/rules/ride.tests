@@ -9,11 +9,12 @@ fn steadily(road: Road, lean: Lean) -> Ride {
 }
 
 test "nothing that she does on a smooth track churns the cream" (moves: List<(Bool, Lean)>) {
-  var ride = Ride(:lane)
+  var ride = Ride(:lane), tick = 0
 
   // The lane's near track is smooth for 39 meters.
   while ride.bicycle.distance + wheelbase < 38.9 {
-    (is_pedaling, lean) = moves.get(ride.ticks / 40) else (true, Lean.forward)
+    (is_pedaling, lean) = moves.get(tick / 40) else (true, Lean.forward)
+    tick += 1
     ride.tick(Controls { is_pedaling, lean, track: 2 })
   }
 

@@ -1,0 +1,59 @@
+import test_tabs { css, wait }
+import ./playing { start_ride, text_of }
+
+with test_tabs
+
+test "the clock waits for the first push of the pedals" {
+  tab = start_ride()
+  wait(3s)
+  expect text_of(tab, ".progress span") == "270 m to market | Bell in 60 s"
+  tab.key_down("space")
+  wait(3250ms)
+
+  // From rest she has 3.1 m/s² against a drag of 0.6 a second, which comes to 9.4 m, less a bit of
+  // hill.
+  expect text_of(tab, ".progress span") == "261 m to market | Bell in 57 s"
+}
+
+test "she stops when the pedal is let go, and the clock doesn't" {
+  tab = start_ride()
+  tab.key_down("space")
+  wait(2250ms)
+  tab.key_up("space")
+  wait(4s)
+  stopped_at = text_of(tab, ".meters")
+  wait(2s)
+  expect text_of(tab, ".progress span") == "{stopped_at} | Bell in 52 s"
+}
+
+test "a move is held until the last of its keys is let go" {
+  tab = start_ride()
+  tab.key_down("left")
+  tab.key_down("a")
+  tab.key_up("left")
+  expect text_of(tab, ".held") == "Lean back"
+  tab.key_up("a")
+  expect tab.count(css(".held")) == 0
+}
+
+test "two fingers hold two pads, even if one slides off, until the touch is interrupted" {
+  tab = start_ride()
+  tab.finger_down("Pedal", 20.0, 20.0)
+  tab.finger_down("Lean forward", 20.0, 20.0, finger: 2)
+  tab.finger_move("Pedal", -200.0, -200.0)
+  expect tab.count(css(".held")) == 2
+  tab.finger_up()
+  expect text_of(tab, ".held") == "Lean forward"
+  tab.cancel_touch()
+  expect tab.count(css(".held")) == 0
+}
+
+test "a mouse that's let go away from the pedal lets go of it" {
+  tab = start_ride()
+  tab.point_at("Pedal", 20.0, 20.0)
+  tab.pointer_down()
+  tab.point_at("Pedal", -200.0, -200.0)
+  expect tab.count(css(".held")) == 1
+  tab.pointer_up()
+  expect tab.count(css(".held")) == 0
+}

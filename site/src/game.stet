@@ -1,0 +1,30 @@
+// The ride that's under way, and the clock that drives it.
+import ./controls
+import ./rules/ride { Ride }
+import ./rules/ticks { tick_seconds }
+
+// After a stall that's longer than this, the ride loses time rather than leaping ahead.
+const longest_frame_seconds = 0.25
+
+pub var ride = Ride(:lane)
+
+task run_ride {
+  var last_frame = await Window.next_frame(), owed_seconds = 0.0
+  while not @ride.has_arrived() {
+    now = await Window.next_frame()
+    owed_seconds += min((now - last_frame) / 1000.0, longest_frame_seconds)
+    last_frame = now
+    while owed_seconds >= tick_seconds and not @ride.has_arrived() {
+      owed_seconds -= tick_seconds
+      @ride.tick(controls.current)
+    }
+  }
+}
+
+// A key that's let go in another window is never reported.
+task watch_for_leaving {
+  loop {
+    await Window.wait_for(["blur"])
+    controls.release_all()
+  }
+}

@@ -1,0 +1,41 @@
+.cross {
+  grid-area: cross;
+  display: grid;
+  grid-template: "back up forward" 50px "back down forward" 50px / repeat(3, minmax(0, 72px));
+  gap: 6px;
+}
+
+.pad {
+  display: flex;
+  flex-direction: column;
+  align-items: center;
+  justify-content: center;
+  gap: 2px;
+  padding: 2px 8px;
+  border-radius: 14px;
+  color: var(--ink);
+  background: var(--paper);
+  box-shadow: 0 3px 0 #3b2a2055;
+  font-size: 0.78rem;
+  line-height: 1.15;
+  text-align: center;
+  white-space: normal;
+  touch-action: none;
+}
+
+.pad.held { background: var(--butter); box-shadow: none; translate: 0 3px; }
+.pad:focus-visible { outline: none; }
+
+.lean_back { grid-area: back; }
+.lean_forward { grid-area: forward; }
+.steer_up { grid-area: up; }
+.steer_down { grid-area: down; }
+
+.pedal { grid-area: pedal; justify-self: end; width: min(100%, 228px); height: 106px; }
+.pedal strong { font: bold 1.5rem var(--font-heading); }
+
+@media (max-height: 520px) {
+  .cross { grid-template: "back up down forward" 50px / repeat(4, minmax(0, 64px)); }
+  .pad { padding: 0; font-size: 0.62rem; }
+  .pedal { height: 50px; }
+}

@@ -1,0 +1,36 @@
+.riding {
+  position: fixed;
+  inset: 0;
+  display: grid;
+  grid-template: "top top top" 1fr "cross progress pedal" auto / 228px minmax(0, 1fr) 228px;
+  align-items: end;
+  gap: 12px 24px;
+  padding: 16px;
+  touch-action: none;
+  -webkit-user-select: none;
+  user-select: none;
+}
+
+.progress { grid-area: progress; justify-self: center; width: min(100%, 760px); padding: 10px 14px; }
+.progress p { display: flex; justify-content: space-between; margin: 0; font-variant-numeric: tabular-nums; }
+.late { color: var(--red); }
+
+@media (max-width: 760px) {
+  .riding {
+    grid-template: "top top" 1fr "progress progress" auto "cross pedal" auto / 2fr 1fr;
+    gap: 8px 12px;
+    padding: 8px 8px 14px;
+  }
+}
+
+@media (max-height: 520px) {
+  .riding {
+    grid-template: "top top top" 1fr "cross progress pedal" auto / auto minmax(0, 1fr) 120px;
+    gap: 8px;
+    padding: 8px;
+  }
+}
+
+@media (max-width: 760px), (max-height: 520px) {
+  .progress { padding: 4px 10px 6px; font-size: 0.8rem; }
+}

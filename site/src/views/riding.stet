@@ -1,0 +1,24 @@
+// What lies over the scene during a ride.
+import ../game
+import ../rules/market { bell_seconds }
+import ./pads { Pads }
+
+pub view Riding() {
+  <div class="riding">
+    <Progress/>
+    <Pads/>
+  </div>
+}
+
+view Progress() {
+  live to_spare = bell_seconds - game.ride.seconds()
+
+  <div class="panel progress">
+    <p>
+      <span class="meters"><b>"{game.ride.meters_to_go()} m"</b>" to market"</span>
+      <span role="timer" class.late={@to_spare <= 10}>
+        if @to_spare > 0 { "Bell in " <b>"{@to_spare} s"</b> } else { "The bell has rung" }
+      </span>
+    </p>
+  </div>
+}
