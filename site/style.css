@@ -20,6 +20,8 @@ main {
   background: var(--paper);
 }
 
+h1, h2, h3 { font-family: var(--font-heading); font-weight: bold; }
+
 canvas { display: block; }
 
 .scene {

@@ -10,3 +10,10 @@ pub fn start_ride() -> BrowserTab {
 }
 
 pub fn text_of(tab: BrowserTab, selector: Str) -> Text { tab.texts(css(selector)).join(" | ") }
+
+// The color of a canvas, at fractions of the way across and down it.
+pub fn color_in(tab: BrowserTab, selector: Str, across: F64, down: F64) -> Text {
+  box = tab.bounding_box(css(selector))
+  color = tab.color_at(css(selector), box.width * across, box.height * down)
+  "#{color.r.hex(2)}{color.g.hex(2)}{color.b.hex(2)}"
+}

@@ -34,6 +34,10 @@ pub type Ride {
   claim every method { @jar.cream.butter_grams() >= old @jar.cream.butter_grams() }
   // An egg breaks only when the basket's own jolt passes the marked limit.
   claim every method { @eggs.whole == old @eggs.whole or @basket.jolt > jolt_limit }
+  // Nobody loses an egg while the gauge says that all is well.
+  claim every method {
+    if @basket.needle <= jolt_limit { @eggs.whole == old @eggs.whole }
+  }
 
 pub fn Ride.new(road: Road) -> Ride { Ride { road } }
 

@@ -26,10 +26,10 @@
 .pad.held { background: var(--butter); box-shadow: none; translate: 0 3px; }
 .pad:focus-visible { outline: none; }
 
-.lean_back { grid-area: back; }
-.lean_forward { grid-area: forward; }
-.steer_up { grid-area: up; }
-.steer_down { grid-area: down; }
+.lean-back { grid-area: back; }
+.lean-forward { grid-area: forward; }
+.steer-up { grid-area: up; }
+.steer-down { grid-area: down; }
 
 .pedal { grid-area: pedal; justify-self: end; width: min(100%, 228px); height: 106px; }
 .pedal strong { font: bold 1.5rem var(--font-heading); }

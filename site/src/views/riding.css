@@ -13,6 +13,7 @@
 
 .progress { grid-area: progress; justify-self: center; width: min(100%, 760px); padding: 10px 14px; }
 .progress p { display: flex; justify-content: space-between; margin: 0; font-variant-numeric: tabular-nums; }
+.route { width: 100%; height: 45px; margin-top: 6px; }
 .late { color: var(--red); }
 
 @media (max-width: 760px) {
@@ -33,4 +34,5 @@
 
 @media (max-width: 760px), (max-height: 520px) {
   .progress { padding: 4px 10px 6px; font-size: 0.8rem; }
+  .route { height: 24px; margin-top: 0; }
 }

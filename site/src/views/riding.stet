@@ -1,10 +1,14 @@
 // What lies over the scene during a ride.
+import ../art/route
 import ../game
 import ../rules/market { bell_seconds }
+import ./canvas { Canvas }
+import ./gauges { Gauges }
 import ./pads { Pads }
 
 pub view Riding() {
   <div class="riding">
+    <Gauges/>
     <Progress/>
     <Pads/>
   </div>
@@ -20,5 +24,10 @@ view Progress() {
         if @to_spare > 0 { "Bell in " <b>"{@to_spare} s"</b> } else { "The bell has rung" }
       </span>
     </p>
+    <Canvas
+      class="route"
+      aria-label="A map of the road ahead"
+      on.paint={route.draw_progress(value.pen, game.ride)}
+    />
   </div>
 }

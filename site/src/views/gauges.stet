@@ -1,0 +1,69 @@
+// Close-ups of the jar and the basket, each with its gauge.
+import ../art/cargo
+import ../art/pen { Pen, Placing }
+import ../game
+import ../rules/cream { Stage, whole_lump_grams }
+import ../rules/eggs { Jolt, describe_jolt, jolt_limit }
+import ./canvas { Canvas }
+
+// The limit is three fifths of the way along the gauge.
+const top_of_gauge = 50
+
+pub view Gauges() {
+  <div class="gauges"><JarGauge/><BasketGauge/></div>
+}
+
+view JarGauge() {
+  live cream = game.ride.jar.cream
+
+  <section class="panel gauge jar" aria-label="The jar">
+    <Canvas class="close-up" aria-label="Inside the jar" on.paint={draw_jar(value.pen)}/>
+    <h2>{@cream.stage.label}</h2>
+    <div class="stages">
+      for stage in Stage.all {
+        percent = @cream.percent_through(stage)
+        <div class="bar" role="progressbar" aria-label={stage.label} aria-valuenow={percent}>
+          <div style.width="{percent}%"></div>
+        </div>
+      }
+    </div>
+    <p>
+      match @cream.stage {
+        :runny => "Sloshing"
+        :thick => "Slopping"
+        :whipped => "Almost still"
+        :butter => "{@cream.butter_grams()} of {whole_lump_grams} g"
+      }
+    </p>
+  </section>
+}
+
+view BasketGauge() {
+  live needle = game.ride.basket.needle
+
+  <section class="panel gauge basket" class.over={@needle > jolt_limit} aria-label="The basket">
+    <Canvas class="close-up" aria-label="Inside the basket" on.paint={draw_basket(value.pen)}/>
+    <h2>{game.ride.eggs.whole.with_noun("egg")}</h2>
+    <div class="bar">
+      <div class="needle" style.width="{percent_along(@needle)}%"></div>
+      <span class="limit" style.left="{percent_along(jolt_limit)}%"></span>
+    </div>
+    <p><span>"Jolt {describe_jolt(@needle)}"</span><b>"Limit {describe_jolt(jolt_limit)}"</b></p>
+  </section>
+}
+
+fn percent_along(jolt: Jolt) -> Int { min(jolt * 100 / top_of_gauge, 100) }
+
+fn close_up(pen: Pen, base: F64) -> Placing {
+  Placing { x: pen.width / 2.0, y: pen.height * base, scale: pen.height / 72.0 }
+}
+
+fn draw_jar(pen: Pen) {
+  jar = game.ride.jar
+  pen.place(close_up(pen, 0.98), () => cargo.draw_jar(pen, jar))
+}
+
+fn draw_basket(pen: Pen) {
+  whole = game.ride.eggs.whole
+  pen.place(close_up(pen, 0.88 - game.ride.basket.height), () => cargo.draw_basket(pen, whole))
+}

@@ -1,0 +1,57 @@
+import test_tabs { BrowserTab, becomes_true, css, role, wait }
+import ../playing { color_in, start_ride, text_of }
+
+with test_tabs
+
+fn stage_bars(tab: BrowserTab) -> List<Text> {
+  Stage.all.map(stage => tab.attribute(role(:progressbar, stage.label), "aria-valuenow") else "")
+}
+
+test "a sprint down a smooth track leaves both gauges at nothing" {
+  tab = start_ride()
+  tab.press("down")
+  tab.key_down("space")
+  tab.key_down("right")
+  wait(6s)
+  expect text_of(tab, ".meters") != "270 m to market"
+  expect stage_bars(tab) == ["0", "0", "0", "0"]
+  expect text_of(tab, ".basket :is(h2, p span, b)") == "6 eggs | Jolt 0.0 G | Limit 3.0 G"
+}
+
+test "when an egg breaks, the needle is past the mark" {
+  tab = start_ride()
+  tab.key_down("space")
+  tab.key_down("right")
+  expect becomes_true(10s, () => text_of(tab, ".basket h2") == "5 eggs")
+  (needle, limit) = (tab.bounding_box(css(".needle")), tab.bounding_box(css(".limit")))
+  expect needle.x + needle.width > limit.x + limit.width
+  expect tab.count(css(".over")) == 1
+}
+
+test "the jar shows each stage in turn" {
+  set_time_limit(120s)
+  tab = start_ride()
+  tab.key_down("space")
+  for done, label in ["Runny cream", "Thick cream", "Whipped cream", "Butter"] {
+    expect becomes_true(25s, () => text_of(tab, ".jar h2") == label)
+    bars = stage_bars(tab)
+    expect bars[..done].all(bar => bar == "100") and bars[done + 1..].all(bar => bar == "0")
+  }
+
+  expect tab.has_text(css(".jar p"), " of 250 g")
+}
+
+test "the map shows each track's patches, and a key that repeats steers just once" {
+  tab = start_ride()
+  expect color_in(tab, ".route", 20.5 / 90.0, 0.17) == "#d0924a"
+  expect color_in(tab, ".route", 10.5 / 90.0, 0.5) == "#8793a3"
+  expect color_in(tab, ".route", 25.5 / 90.0, 0.83) == "#5c3a24"
+
+  for _ in 0..3 { tab.press("down") }
+  wait(1s)
+  expect color_in(tab, ".route", 0.002, 0.83) == "#b8382e"
+  tab.key_down("up")
+  tab.key_repeat("up")
+  wait(1s)
+  expect color_in(tab, ".route", 0.002, 0.5) == "#b8382e"
+}
