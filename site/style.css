@@ -14,7 +14,8 @@
 }
 
 main {
-  position: relative;
+  display: grid;
+  grid-template-columns: minmax(0, 1fr);
   min-height: 100dvh;
   color: var(--ink);
   background: var(--paper);

@@ -3,6 +3,7 @@ import ./art/scene
 import ./controls
 import ./game
 import ./views/canvas { Canvas }
+import ./views/choosing { Choosing }
 import ./views/riding { Riding }
 
 view Page() {
@@ -12,12 +13,15 @@ view Page() {
       aria-label="A rider on {game.ride.road.title}, with a jar behind her and eggs in front"
       on.paint={scene.draw(value.pen, game.ride, value.seconds)}
     />
-    <Riding/>
+    match game.phase {
+      :choosing => <Choosing/>
+      :riding => <Riding/>
+    }
   </main>
 }
 
 fn press_key(event: KeyEvent) {
-  if event.ctrl or event.meta or event.alt { return }
+  if game.phase != :riding or event.ctrl or event.meta or event.alt { return }
   move = controls.move_for_key(event.code) else return
   event.prevent_default()
   controls.press(event.code, move)

@@ -49,3 +49,8 @@ pub fn press(holder: Str, move: Move) {
 pub fn release(holder: Str) { _ = @held.swap_remove(holder) }
 
 pub fn release_all() { @held = Map<Text, Move>() }
+
+pub fn reset() {
+  release_all()
+  @track = 1
+}

@@ -2,13 +2,28 @@
 import ./controls
 import ./rules/ride { Ride }
 import ./rules/ticks { tick_seconds }
+import ./rules/road { Road }
 
 // After a stall that's longer than this, the ride loses time rather than leaping ahead.
 const longest_frame_seconds = 0.25
 
+pub type Phase = choosing | riding
+
+pub var phase = Phase.choosing
 pub var ride = Ride(:lane)
 
+// Shows a road behind the first screen.
+pub fn look_down(road: Road) { @ride = Ride(road) }
+
+pub fn set_off(road: Road) {
+  @ride = Ride(road)
+  controls.reset()
+  @phase = :riding
+}
+
 task run_ride {
+  run while @phase == :riding
+
   var last_frame = await Window.next_frame(), owed_seconds = 0.0
   while not @ride.has_arrived() {
     now = await Window.next_frame()

@@ -2,9 +2,10 @@
 import test_tabs { BrowserTab, css, open_tab, wait }
 
 // Four frames a second is the fewest at which the ride keeps time.
-pub fn start_ride() -> BrowserTab {
+pub fn start_ride(road: Str = "Dairy Lane") -> BrowserTab {
   tab = open_tab("/")
   tab.set_frame_rate(4)
+  tab.click("Ride {road}")
   wait(500ms)
   tab
 }

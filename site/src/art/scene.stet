@@ -1,9 +1,11 @@
 // The whole picture of a ride, from the back to the front.
 import ../rules/ride { Ride }
-import ./camera { following }
+import ../rules/road { Road }
+import ./buildings
+import ./camera { following, ground_y }
 import ./cyclist
 import ./landscape
-import ./pen { Pen }
+import ./pen { Pen, Placing }
 import ./roadway
 
 // `seconds` moves the things that have nothing to do with the ride, such as the mill's sails.
@@ -12,6 +14,15 @@ pub fn draw(pen: Pen, ride: Ride, seconds: F64) {
   landscape.draw(pen, camera, ride.road, seconds)
   camera.shoot(pen, () => {
     roadway.draw(pen, camera, ride.road)
+    pen.place(roadside(ride.road, 0.0), () => buildings.draw_dairy(pen))
+    pen.place(
+      roadside(ride.road, ride.road.length() + 3.0),
+      () => buildings.draw_stall(pen, () => {}),
+    )
     cyclist.draw(pen, ride)
   })
+}
+
+fn roadside(road: Road, distance: F64) -> Placing {
+  Placing { x: distance * 100.0, y: ground_y(road, distance, -0.7), turn: -road.slope(distance) }
 }

@@ -65,9 +65,13 @@ fn Bicycle.drive(edit self, road: Road, is_pedaling: Bool) {
   effort = if is_pedaling { 3.1 + 1.1 * @lean } else { -0.8 }
   drag = (0.6 + @surface_on(road).drag) * @speed
   @speed = max(@speed + (effort - drag - gravity * road.slope(@distance)) * tick_seconds, 0.0)
+  @speed = min(@speed, stopping_speed(road.length() - @distance))
   @distance += @speed * tick_seconds
   if is_pedaling { @crank_angle += (2.0 + 1.3 * @speed) * tick_seconds }
 }
+
+// She brakes by herself at the end of the road, and rolls up to the stall at a walk.
+fn stopping_speed(meters_left: F64) -> F64 { 0.5 + (8.0 * max(meters_left, 0.0)).sqrt() }
 
 pub fn Bicycle.nearest_track(self) -> Track { @across.round().to_int_clamped(0, track_count - 1) }
 

@@ -1,0 +1,39 @@
+// The first screen, which tells the story and offers the roads.
+import ../art/route
+import ../game
+import ../rules/market { bell_seconds }
+import ../rules/road { Road }
+import ./canvas { Canvas }
+import ./legend { SurfaceLegend }
+
+pub view Choosing() {
+  <section class="panel choosing">
+    <h1>"Butter " <i>"by"</i> " Bicycle"</h1>
+    <p class="story">"The customer ordered butter. You have a jar of cream."</p>
+    <p>
+      "Steer for the bumps to churn it, and reach the market in under {bell_seconds} seconds. "
+      "There are also eggs in the front basket."
+    </p>
+    <h2>"How rough a road do you dare?"</h2>
+    for road in Road.all { <RoadChoice road={road}/> }
+    <SurfaceLegend/>
+  </section>
+}
+
+view RoadChoice(road: Road) {
+  <button
+    class="plain road"
+    aria-label="Ride {road.title}"
+    on.pointerenter={game.look_down(road)}
+    on.focus={game.look_down(road)}
+    on.click={game.set_off(road)}
+  >
+    <strong>{road.title}</strong>
+    <span class="advice">"{road.advice} · {road.length().to_fixed(0)} m"</span>
+    <Canvas
+      class="map"
+      aria-label="A map of {road.title}"
+      on.paint={route.draw_map(value.pen, road)}
+    />
+  </button>
+}

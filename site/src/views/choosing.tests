@@ -1,0 +1,29 @@
+import test_tabs { open_tab, wait }
+import ../playing { color_in, text_of }
+
+with test_tabs
+
+test "each road is as long as the first screen says" {
+  (title, meters) = each(("Dairy Lane", 270), ("Mill Boardwalk", 225), ("Oak Hollow", 180))
+  tab = open_tab("/")
+  expect tab.has_text("Ride {title}", "{meters} m")
+  tab.click("Ride {title}")
+  expect text_of(tab, ".meters") == "{meters} m to market"
+}
+
+test "pointing at a road shows its country" {
+  tab = open_tab("/")
+  wait(100ms)
+  expect color_in(tab, ".scene", 0.3, 0.815) == "#82b258"
+  tab.hover("Ride Oak Hollow")
+  wait(100ms)
+  expect color_in(tab, ".scene", 0.3, 0.815) == "#80883f"
+}
+
+test "Space chooses a road without pedaling off" {
+  tab = open_tab("/")
+  tab.set_frame_rate(4)
+  tab.press_in("Ride Oak Hollow", "space")
+  wait(2s)
+  expect text_of(tab, ".progress span") == "180 m to market | Bell in 60 s"
+}
