@@ -68,3 +68,10 @@ test "no pad or panel covers another, or leaves the screen" {
     expect 0.0 <= box.x <= F64(width) - box.width and 0.0 <= box.y <= F64(height) - box.height
   }
 }
+
+test "the four pads make a cross, as the arrow keys do" {
+  tab = start_ride()
+  [back, up, down, forward] = tab.bounding_boxes(css(".cross .pad")) else panic("four pads")
+  expect back.x < up.x < forward.x
+  expect up.x == down.x and up.y < down.y
+}

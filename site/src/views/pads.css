@@ -1,7 +1,7 @@
 .cross {
   grid-area: cross;
   display: grid;
-  grid-template: "back up forward" 50px "back down forward" 50px / repeat(3, minmax(0, 72px));
+  grid-template: "back up forward" 50px "back down forward" 50px / 1fr 1fr 1fr;
   gap: 6px;
 }
 
@@ -26,16 +26,16 @@
 .pad.held { background: var(--butter); box-shadow: none; translate: 0 3px; }
 .pad:focus-visible { outline: none; }
 
-.lean-back { grid-area: back; }
-.lean-forward { grid-area: forward; }
-.steer-up { grid-area: up; }
-.steer-down { grid-area: down; }
+.lean_back { grid-area: back; }
+.lean_forward { grid-area: forward; }
+.steer_up { grid-area: up; }
+.steer_down { grid-area: down; }
 
 .pedal { grid-area: pedal; justify-self: end; width: min(100%, 228px); height: 106px; }
 .pedal strong { font: bold 1.5rem var(--font-heading); }
 
 @media (max-height: 520px) {
-  .cross { grid-template: "back up down forward" 50px / repeat(4, minmax(0, 64px)); }
+  .cross { grid-template: "back up down forward" 50px / 64px 56px 56px 64px; }
   .pad { padding: 0; font-size: 0.62rem; }
   .pedal { height: 50px; }
 }
