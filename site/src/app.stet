@@ -4,6 +4,7 @@ import ./controls
 import ./game
 import ./views/canvas { Canvas }
 import ./views/choosing { Choosing }
+import ./views/market_day { MarketDay }
 import ./views/riding { Riding }
 
 view Page() {
@@ -16,13 +17,16 @@ view Page() {
     match game.phase {
       :choosing => <Choosing/>
       :riding => <Riding/>
+      :at_market => <MarketDay/>
     }
   </main>
 }
 
 fn press_key(event: KeyEvent) {
-  if game.phase != :riding or event.ctrl or event.meta or event.alt { return }
+  if event.ctrl or event.meta or event.alt { return }
   move = controls.move_for_key(event.code) else return
-  event.prevent_default()
-  controls.press(event.code, move)
+
+  // A key that's still held when the ride ends mustn't scroll the results away.
+  if game.phase == :riding or controls.is_held(move) { event.prevent_default() }
+  if game.phase == :riding { controls.press(event.code, move) }
 }

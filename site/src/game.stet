@@ -7,7 +7,7 @@ import ./rules/road { Road }
 // After a stall that's longer than this, the ride loses time rather than leaping ahead.
 const longest_frame_seconds = 0.25
 
-pub type Phase = choosing | riding
+pub type Phase = choosing | riding | at_market
 
 pub var phase = Phase.choosing
 pub var ride = Ride(:lane)
@@ -19,6 +19,11 @@ pub fn set_off(road: Road) {
   @ride = Ride(road)
   controls.reset()
   @phase = :riding
+}
+
+pub fn go_back_to_dairy() {
+  look_down(@ride.road)
+  @phase = :choosing
 }
 
 task run_ride {
@@ -34,6 +39,8 @@ task run_ride {
       @ride.tick(controls.current)
     }
   }
+
+  @phase = :at_market
 }
 
 // A key that's let go in another window is never reported.

@@ -1,5 +1,5 @@
 // Helpers for the tests that play the game in a tab.
-import test_tabs { BrowserTab, css, open_tab, wait }
+import test_tabs { BrowserTab, becomes_true, css, open_tab, wait }
 
 // Four frames a second is the fewest at which the ride keeps time.
 pub fn start_ride(road: Str = "Dairy Lane") -> BrowserTab {
@@ -17,4 +17,13 @@ pub fn color_in(tab: BrowserTab, selector: Str, across: F64, down: F64) -> Text 
   box = tab.bounding_box(css(selector))
   color = tab.color_at(css(selector), box.width * across, box.height * down)
   "#{color.r.hex(2)}{color.g.hex(2)}{color.b.hex(2)}"
+}
+
+// Holds these keys all the way. The window is small meanwhile, since that's quicker to draw.
+pub fn hold_to_market(tab: BrowserTab, keys: [Str]) {
+  tab.resize(400, 300)
+  for key in keys { tab.key_down(key) }
+  expect becomes_true(100s, () => tab.count(css(".market")) == 1)
+  tab.resize(1280, 800)
+  wait(500ms)
 }

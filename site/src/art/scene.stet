@@ -7,6 +7,7 @@ import ./cyclist
 import ./landscape
 import ./pen { Pen, Placing }
 import ./roadway
+import ./stall
 
 // `seconds` moves the things that have nothing to do with the ride, such as the mill's sails.
 pub fn draw(pen: Pen, ride: Ride, seconds: F64) {
@@ -17,7 +18,7 @@ pub fn draw(pen: Pen, ride: Ride, seconds: F64) {
     pen.place(roadside(ride.road, 0.0), () => buildings.draw_dairy(pen))
     pen.place(
       roadside(ride.road, ride.road.length() + 3.0),
-      () => buildings.draw_stall(pen, () => {}),
+      () => buildings.draw_stall(pen, () => stall.draw_customer(pen, 0.0, seconds)),
     )
     cyclist.draw(pen, ride)
   })

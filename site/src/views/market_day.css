@@ -1,0 +1,40 @@
+.market {
+  position: relative;
+  place-self: center;
+  display: grid;
+  grid-template-columns: minmax(0, 1fr) 330px;
+  gap: 14px 26px;
+  width: min(1080px, 100% - 16px);
+  margin: 8px 0;
+  padding: 20px;
+  box-shadow: 0 0 0 200vmax #3b2a2077;
+  animation: arrive 0.5s ease-out;
+}
+
+@keyframes arrive {
+  from { opacity: 0; }
+}
+
+.stall { width: 100%; height: 100%; min-height: 410px; border-radius: 12px; contain: size; }
+
+.results { display: flex; flex-direction: column; gap: 10px; }
+h1, p, dl, dt, dd, ul, li { margin: 0; padding: 0; }
+h1 { color: var(--red); font-size: 1.65rem; font-style: italic; line-height: 1.15; outline: none; }
+.journey { color: var(--faint-ink); }
+
+.receipt { display: grid; grid-template-columns: 1fr auto; gap: 6px 0; font-variant-numeric: tabular-nums; }
+.receipt :is(dt, dd) { color: var(--ink); font-size: 0.95rem; font-weight: normal; }
+.receipt dd { text-align: end; }
+.receipt .total { padding-top: 6px; border-top: 2px dashed #d9c69c; font: bold 1.5rem var(--font-heading); }
+
+.rosettes li { display: flex; align-items: center; gap: 8px; min-height: 26px; color: var(--faint-ink); }
+.rosettes span { display: flex; font-size: 1.2rem; }
+.rosettes .won { color: var(--ink); font-weight: bold; }
+
+footer { display: grid; grid-template-columns: 1fr 1fr; gap: 8px; margin-top: auto; }
+footer button { min-height: 44px; }
+
+@media (max-width: 760px) {
+  .market { grid-template-columns: minmax(0, 1fr); padding: 12px; }
+  .stall { height: 58vw; min-height: 0; }
+}

@@ -1,0 +1,88 @@
+// The results of a ride: the stall, and the customer's receipt.
+import icons { Icon }
+import ../art/stall
+import ../game
+import ../rules/market { Delivery, Rosette, delivery_of, pounds }
+import ./canvas { Canvas }
+
+pub view MarketDay() {
+  live delivery = delivery_of(game.ride)
+
+  <article class="panel market">
+    <Canvas
+      class="stall"
+      aria-label="The stall, with the delivery on its counter"
+      on.paint={stall.draw(value.pen, game.ride, value.seconds)}
+    />
+    <section class="results">
+      // The focus doesn't go to a button, since the player is probably still holding Space.
+      <h1 tabindex="-1" autofocus>"“{remark_on(@delivery)}”"</h1>
+      <p class="journey">"{game.ride.road.title} in {@delivery.seconds} seconds"</p>
+      <Receipt delivery={@delivery}/>
+      <Rosettes delivery={@delivery}/>
+      <footer>
+        <button class="primary" on.click={game.set_off(game.ride.road)}>"Ride again"</button>
+        <button on.click={game.go_back_to_dairy()}>"Choose a road"</button>
+      </footer>
+    </section>
+  </article>
+}
+
+fn remark_on(delivery: Delivery) -> Text {
+  match delivery.stage {
+    :runny => "I ordered butter. Did you carry it on a cushion?"
+    :thick => "Lovely cream. Now, where is my butter?"
+    :whipped => "A few more bumps, and that would have been butter."
+    :butter if delivery.eggs == 0 => "Butter, and an omelette that I didn’t order."
+    :butter if not delivery.wins(:eggs) => "Fine butter! A pity about the eggs."
+    :butter if not delivery.wins(:butter) => "Real butter! Is there any more of it?"
+    :butter if not delivery.wins(:bell) => "Perfect, though my toast has gone cold."
+    :butter => "The best butter that ever came by bicycle!"
+  }
+}
+
+view Receipt(delivery: Delivery) {
+  <dl class="receipt">
+    <dt>
+      if delivery.stage == :butter {
+        "Butter, {delivery.grams} g at {market.pence_per_gram}p"
+      } else {
+        {delivery.stage.label}
+      }
+    </dt>
+    <dd>{pounds(delivery.jar_pence())}</dd>
+    <dt>"{delivery.eggs.with_noun("egg")} at {market.pence_per_egg}p"</dt>
+    <dd>{pounds(delivery.egg_pence())}</dd>
+    <dt>
+      if delivery.stage != :butter {
+        "No tip without butter"
+      } else if delivery.seconds_to_spare() == 0 {
+        "No tip after the bell"
+      } else {
+        "Tip, {delivery.seconds_to_spare()} s early at {market.tip_per_second}p"
+      }
+    </dt>
+    <dd>{pounds(delivery.tip_pence())}</dd>
+    <dt class="total">"Total"</dt>
+    <dd class="total">{pounds(delivery.total_pence())}</dd>
+  </dl>
+}
+
+view Rosettes(delivery: Delivery) {
+  <ul class="rosettes">
+    for rosette in Rosette.all {
+      if delivery.wins(rosette) {
+        <li class="won">
+          <span style.color={stall.rosette_color(rosette)}><Icon name={icons.award}/></span>
+          {rosette.label}
+        </li>
+      } else {
+        <li>
+          <span><Icon name={icons.x}/></span>
+          <span class="sr-only">"Missed: "</span>
+          <s>{rosette.label}</s>
+        </li>
+      }
+    }
+  </ul>
+}
