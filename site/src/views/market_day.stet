@@ -4,6 +4,7 @@ import ../art/stall
 import ../game
 import ../rules/market { Delivery, Rosette, delivery_of, pounds }
 import ./canvas { Canvas }
+import ./ride_trace { RideTrace }
 
 pub view MarketDay() {
   live delivery = delivery_of(game.ride)
@@ -25,6 +26,7 @@ pub view MarketDay() {
         <button on.click={game.go_back_to_dairy()}>"Choose a road"</button>
       </footer>
     </section>
+    <RideTrace/>
   </article>
 }
 

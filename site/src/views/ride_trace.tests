@@ -1,0 +1,55 @@
+import test_tabs { BrowserTab, css }
+import ../playing { color_in, hold_to_market, start_ride, text_of }
+import ../rules/bicycle { Controls }
+import ../rules/ride { Ride }
+
+fn color_at(tab: BrowserTab, meter: Int, y: F64) -> Text {
+  color_in(tab, ".trace", (F64(meter) + 0.5) / 180.0, y / F64(chart_height))
+}
+
+test "the trace is below the stall, and shows what happened on the ride" with test_tabs {
+  set_time_limit(120s)
+
+  // This rides the same way with no page, and notes what happens without the ride's own trace.
+  var ride = Ride(:wood), story: List<Text> = ["Runny cream from 0 m"], breaks = List<Int>()
+  var jolts = List.filled(180, 0)
+  while not ride.has_arrived() {
+    meter = ride.bicycle.distance.floor().to_int_clamped()
+    (stage, eggs) = (ride.jar.cream.stage, ride.eggs.whole)
+    ride.tick(Controls { is_pedaling: true })
+    if ride.jar.cream.stage != stage { story.push("{ride.jar.cream.stage.label} from {meter} m") }
+    if ride.eggs.whole != eggs { breaks.push(meter) }
+    jolts[meter] = max(jolts[meter], ride.basket.jolt)
+  }
+
+  tab = start_ride(road: "Oak Hollow")
+  hold_to_market(tab, ["space"])
+  stall = tab.bounding_box(css(".stall"))
+  expect tab.bounding_box(css(".trace")).y > stall.y + stall.height
+  expect tab.texts(css("figcaption li"))[..4] == story
+  [a, b, c, d, e, f] = breaks else panic("this ride breaks every egg")
+  expect text_of(tab, ".breaks") == "Eggs broke at {a}, {b}, {c}, {d}, {e} and {f} m."
+
+  // A column is red just where the jolt passed the limit, and the limit's line is to the same
+  // scale.
+  for meter, jolt in jolts {
+    if jolt >= 20 {
+      expect color_at(tab, meter, 175.0) == (if jolt > 30 { "#b8382e" } else { "#8fb982" })
+    }
+  }
+
+  limit_y = 178.0 - 60.0 * 30.0 / F64(jolts.max() else 0)
+  expect color_at(tab, 2, limit_y) == "#b8382e"
+  expect color_at(tab, a, limit_y - 3.0) == "#ffae1a"
+
+  // The middle track begins smooth, and goes on to planks, roots and cobbles.
+  expect [5, 20, 40, 95].map(meter => color_at(tab, meter, 88.0))
+    == ["#f0e2bf", "#d0924a", "#5c3a24", "#8793a3"]
+  expect [5, 20, 80, 120, 160].map(meter => color_at(tab, meter, 77.0))
+    == ["#000000", "#8fbccb", "#5b8fa8", "#c9789a", "#f0b81e"]
+
+  // Whipped cream hardly moves, so its columns are short.
+  expect [20, 120].map(meter => color_at(tab, meter, 60.0)) == ["#8fbccb", "#000000"]
+}
+
+expect describe_breaks(Trace()) == "No jolt passed the limit."
