@@ -1,5 +1,7 @@
 // The ride that's under way, and the clock that drives it.
+import ./art/exclamations { Exclamations }
 import ./controls
+import ./rules/happenings { watch_tick }
 import ./rules/ride { Ride }
 import ./rules/ticks { tick_seconds }
 import ./rules/road { Road }
@@ -11,12 +13,16 @@ pub type Phase = choosing | riding | at_market
 
 pub var phase = Phase.choosing
 pub var ride = Ride(:lane)
+pub var shouts = Exclamations()
 
-// Shows a road behind the first screen.
-pub fn look_down(road: Road) { @ride = Ride(road) }
+// Puts a fresh jar and basket at the start of a road.
+pub fn look_down(road: Road) {
+  @ride = Ride(road)
+  @shouts = Exclamations()
+}
 
 pub fn set_off(road: Road) {
-  @ride = Ride(road)
+  look_down(road)
   controls.reset()
   @phase = :riding
 }
@@ -36,11 +42,18 @@ task run_ride {
     last_frame = now
     while owed_seconds >= tick_seconds and not @ride.has_arrived() {
       owed_seconds -= tick_seconds
-      @ride.tick(controls.current)
+      tick()
     }
   }
 
   @phase = :at_market
+}
+
+fn tick() {
+  asked = controls.current
+  for happening in watch_tick(edit @ride, asked) {
+    @shouts.react(happening, @ride.ticks)
+  }
 }
 
 // A key that's let go in another window is never reported.

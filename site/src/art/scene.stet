@@ -4,13 +4,14 @@ import ../rules/road { Road }
 import ./buildings
 import ./camera { following, ground_y }
 import ./cyclist
+import ./exclamations { Exclamations }
 import ./landscape
 import ./pen { Pen, Placing }
 import ./roadway
 import ./stall
 
 // `seconds` moves the things that have nothing to do with the ride, such as the mill's sails.
-pub fn draw(pen: Pen, ride: Ride, seconds: F64) {
+pub fn draw(pen: Pen, ride: Ride, shouts: Exclamations, seconds: F64) {
   camera = following(pen, ride.road, ride.bicycle.distance)
   landscape.draw(pen, camera, ride.road, seconds)
   camera.shoot(pen, () => {
@@ -21,6 +22,9 @@ pub fn draw(pen: Pen, ride: Ride, seconds: F64) {
       () => buildings.draw_stall(pen, () => stall.draw_customer(pen, 0.0, seconds)),
     )
     cyclist.draw(pen, ride)
+    (distance, across) = (ride.bicycle.distance, ride.bicycle.across)
+    rear_wheel = Placing { x: distance * 100.0, y: ground_y(ride.road, distance, across) }
+    pen.place(rear_wheel, () => shouts.draw(pen, ride.ticks))
   })
 }
 

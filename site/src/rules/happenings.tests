@@ -1,0 +1,28 @@
+import ./bicycle { Lean }
+
+fn story_of(lean: Lean) -> List<Happening> {
+  var ride = Ride(:wood), story = List<Happening>()
+  while not ride.has_arrived() {
+    story.append(watch_tick(edit ride, Controls { is_pedaling: true, lean }))
+  }
+
+  story
+}
+
+test "the slosh dies away, and then suddenly becomes a thump" {
+  story = story_of(:upright)
+  whipped = story.find(:new_stage(:whipped)) else panic("it was never whipped")
+  butter = story.find(:new_stage(:butter)) else panic("it never broke")
+  expect story[..whipped].count(happening => happening is :slosh(_)) > 30
+  expect story[whipped..].count(happening => happening is :slosh(_)) < 3
+  expect not story[..butter].any(happening => happening is :thump(_))
+  expect story[butter..].count(happening => happening is :thump(_)) > 30
+}
+
+test "each egg, each root and the bell are told once" {
+  (hasty, slow) = (story_of(:forward), story_of(:back))
+  expect hasty.count(happening => happening == :broken_egg) == 6
+  expect hasty.count(happening => happening == :bump(:roots)) == 34
+  expect not hasty.has(:bell)
+  expect slow.count(happening => happening == :bell) == 1
+}
