@@ -28,11 +28,10 @@ view JarGauge() {
       }
     </div>
     <p>
-      match @cream.stage {
-        :runny => "Sloshing"
-        :thick => "Slopping"
-        :whipped => "Almost still"
-        :butter => "{@cream.butter_grams()} of {whole_lump_grams} g"
+      if @cream.stage == :butter {
+        "{@cream.butter_grams()} of {whole_lump_grams} g"
+      } else {
+        "Stage {Int(@cream.stage) + 1} of {Stage.all.size}"
       }
     </p>
   </section>

@@ -31,6 +31,7 @@ test "when an egg breaks, the needle is past the mark" {
 test "the jar shows each stage in turn" {
   set_time_limit(120s)
   tab = start_ride()
+  tab.resize(400, 300)
   tab.key_down("space")
   for done, label in ["Runny cream", "Thick cream", "Whipped cream", "Butter"] {
     expect becomes_true(25s, () => text_of(tab, ".jar h2") == label)

@@ -2,7 +2,7 @@
   position: fixed;
   inset: 0;
   display: grid;
-  grid-template: "top top top" 1fr "cross progress pedal" auto / 228px minmax(0, 1fr) 228px;
+  grid-template: "top top top" auto "coach coach coach" 1fr "cross progress pedal" auto / 228px minmax(0, 1fr) 228px;
   align-items: end;
   gap: 12px 24px;
   padding: 16px;
@@ -18,7 +18,7 @@
 
 @media (max-width: 760px) {
   .riding {
-    grid-template: "top top" 1fr "progress progress" auto "cross pedal" auto / 2fr 1fr;
+    grid-template: "top top" auto "coach coach" 1fr "progress progress" auto "cross pedal" auto / 2fr 1fr;
     gap: 8px 12px;
     padding: 8px 8px 14px;
   }
@@ -26,7 +26,7 @@
 
 @media (max-height: 520px) {
   .riding {
-    grid-template: "top top top" 1fr "cross progress pedal" auto / auto minmax(0, 1fr) 120px;
+    grid-template: "top top top" auto ". coach coach" 1fr "cross progress pedal" auto / auto minmax(0, 1fr) 120px;
     gap: 8px;
     padding: 8px;
   }

@@ -3,12 +3,14 @@ import ../art/route
 import ../game
 import ../rules/market { bell_seconds }
 import ./canvas { Canvas }
+import ./coach { Coach }
 import ./gauges { Gauges }
 import ./pads { Pads }
 
 pub view Riding() {
   <div class="riding">
     <Gauges/>
+    <Coach/>
     <Progress/>
     <Pads/>
   </div>
