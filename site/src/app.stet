@@ -1,14 +1,16 @@
 // Butter by Bicycle: ride a jar of cream to market over the roughest road you dare.
 import ./art/scene
+import ./commands
 import ./controls
 import ./game
 import ./views/canvas { Canvas }
 import ./views/choosing { Choosing }
 import ./views/market_day { MarketDay }
+import ./views/paused { Paused }
 import ./views/riding { Riding }
 
 view Page() {
-  <main class="light" on.keydown={press_key(event)} on.keyup={controls.release(event.code)}>
+  <main class="light" on.keydown={press_key(event)} on.keydown.escape.prevent={game.pause()} on.keyup={release_key(event)}>
     <Canvas
       class="scene"
       aria-label="A rider on {game.ride.road.title}, with a jar behind her and eggs in front"
@@ -16,13 +18,21 @@ view Page() {
     />
     match game.phase {
       :choosing => <Choosing/>
-      :riding => <Riding/>
+      :riding | :paused => <Riding/>
       :at_market => <MarketDay/>
     }
+    if game.phase == :paused { <Paused/> }
   </main>
 }
 
+fn release_key(event: KeyEvent) {
+  // Some browsers click the focused button when Space comes up.
+  if game.phase == :riding { event.prevent_default() }
+  controls.release(event.code)
+}
+
 fn press_key(event: KeyEvent) {
+  commands.hear(event)
   if event.ctrl or event.meta or event.alt { return }
   move = controls.move_for_key(event.code) else return
 

@@ -9,7 +9,7 @@ import ./rules/road { Road }
 // After a stall that's longer than this, the ride loses time rather than leaping ahead.
 const longest_frame_seconds = 0.25
 
-pub type Phase = choosing | riding | at_market
+pub type Phase = choosing | riding | paused | at_market
 
 pub var phase = Phase.choosing
 pub var ride = Ride(:lane)
@@ -25,6 +25,16 @@ pub fn set_off(road: Road) {
   look_down(road)
   controls.reset()
   @phase = :riding
+}
+
+// A key that's let go in a dialog or in another window is never reported, so this forgets them all.
+pub fn pause() {
+  controls.release_all()
+  if @phase == :riding { @phase = :paused }
+}
+
+pub fn resume() {
+  if @phase == :paused { @phase = :riding }
 }
 
 pub fn go_back_to_dairy() {
@@ -56,10 +66,9 @@ fn tick() {
   }
 }
 
-// A key that's let go in another window is never reported.
-task watch_for_leaving {
+task pause_on_leaving {
   loop {
-    await Window.wait_for(["blur"])
-    controls.release_all()
+    await Window.wait_for(["blur", "visibilitychange"])
+    pause()
   }
 }

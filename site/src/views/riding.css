@@ -11,6 +11,9 @@
   user-select: none;
 }
 
+.tools { grid-area: top; place-self: start center; display: flex; gap: 8px; }
+.tools button { width: 44px; height: 44px; border-radius: 50%; color: var(--ink); background: var(--paper); }
+
 .progress { grid-area: progress; justify-self: center; width: min(100%, 760px); padding: 10px 14px; }
 .progress p { display: flex; justify-content: space-between; margin: 0; font-variant-numeric: tabular-nums; }
 .route { width: 100%; height: 45px; margin-top: 6px; }
@@ -22,6 +25,10 @@
     gap: 8px 12px;
     padding: 8px 8px 14px;
   }
+}
+
+@media (max-width: 840px) and (min-height: 521px), (max-width: 540px) {
+  .tools { grid-area: coach; place-self: start end; margin-top: 60px; }
 }
 
 @media (max-height: 520px) {

@@ -1,4 +1,5 @@
 // What lies over the scene during a ride.
+import icons { Icon }
 import ../art/route
 import ../game
 import ../rules/market { bell_seconds }
@@ -11,6 +12,9 @@ pub view Riding() {
   <div class="riding">
     <Gauges/>
     <Coach/>
+    <div class="tools">
+      <button class="icon" aria-label="Pause" on.click={game.pause()}><Icon name={icons.pause}/></button>
+    </div>
     <Progress/>
     <Pads/>
   </div>

@@ -1,0 +1,23 @@
+// A rest by the road, with a reminder of the controls.
+import widgets/dialog
+import widgets/shortcuts
+import ../commands
+import ../game
+
+pub view Paused() {
+  <dialog.Dialog aria-label="Paused" on.close={game.resume()} on.keydown={commands.hear(event)}>
+    <h2>"A rest by the road"</h2>
+    <ul>
+      <li><b>"Pedal"</b>" with Space. Let go to slow down."</li>
+      <li><b>"Steer"</b>" between the three tracks with ↑ and ↓."</li>
+      <li><b>"Lean back"</b>" with ← to spare the eggs. It’s slow going."</li>
+      <li><b>"Lean forward"</b>" with → to sprint. The basket takes every bump."</li>
+    </ul>
+    <div class="keys-only"><shortcuts.Sheet commands={commands.available}/></div>
+    <footer class="row">
+      <button on.click={game.go_back_to_dairy()}>"Choose a road"</button>
+      <button on.click={game.set_off(game.ride.road)}>"Start again"</button>
+      <button class="primary" autofocus on.click={game.resume()}>"Ride on"</button>
+    </footer>
+  </dialog.Dialog>
+}
