@@ -3,11 +3,14 @@ import ./art/scene
 import ./commands
 import ./controls
 import ./game
+import ./speaker { Speaker, WebAudio }
 import ./views/canvas { Canvas }
 import ./views/choosing { Choosing }
 import ./views/market_day { MarketDay }
 import ./views/paused { Paused }
 import ./views/riding { Riding }
+
+with Speaker = WebAudio {}
 
 view Page() {
   <main class="light" on.keydown={press_key(event)} on.keydown.escape.prevent={game.pause()} on.keyup={release_key(event)}>

@@ -1,15 +1,17 @@
 // The keys that do something once, unlike those that are held to ride.
 import widgets/shortcuts { Command }
 import ./game
+import ./sounds
 
-pub type Order = pause | restart
+pub type Order = pause | restart | mute
 
 const pausing = Command { id: Order.pause, label: "Pause", keys: "p" }
 const restarting = Command { id: Order.restart, label: "Start the road again", keys: "r" }
+const muting = Command { id: Order.mute, label: "Turn the sound off or on", keys: "m" }
 
 pub live available: List<Command<Order>> = match game.phase {
   :choosing => []
-  :riding | :paused => [pausing, restarting]
+  :riding | :paused => [pausing, restarting, muting]
   :at_market => [restarting]
 }
 
@@ -21,5 +23,6 @@ pub fn hear(event: KeyEvent) {
   match order {
     :pause => if game.phase == :paused { game.resume() } else { game.pause() }
     :restart => game.set_off(game.ride.road)
+    :mute => sounds.toggle()
   }
 }

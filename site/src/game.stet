@@ -4,6 +4,8 @@ import ./controls
 import ./rules/happenings { watch_tick }
 import ./rules/ride { Ride }
 import ./rules/ticks { tick_seconds }
+import ./sounds
+import ./speaker { Speaker }
 import ./rules/road { Road }
 
 // After a stall that's longer than this, the ride loses time rather than leaping ahead.
@@ -24,6 +26,7 @@ pub fn look_down(road: Road) {
 pub fn set_off(road: Road) {
   look_down(road)
   controls.reset()
+  Speaker.wake()
   @phase = :riding
 }
 
@@ -63,6 +66,7 @@ fn tick() {
   asked = controls.current
   for happening in watch_tick(edit @ride, asked) {
     @shouts.react(happening, @ride.ticks)
+    sounds.play(happening)
   }
 }
 

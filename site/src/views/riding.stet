@@ -3,6 +3,7 @@ import icons { Icon }
 import ../art/route
 import ../game
 import ../rules/market { bell_seconds }
+import ../sounds
 import ./canvas { Canvas }
 import ./coach { Coach }
 import ./gauges { Gauges }
@@ -13,11 +14,22 @@ pub view Riding() {
     <Gauges/>
     <Coach/>
     <div class="tools">
+      <SoundButton/>
       <button class="icon" aria-label="Pause" on.click={game.pause()}><Icon name={icons.pause}/></button>
     </div>
     <Progress/>
     <Pads/>
   </div>
+}
+
+view SoundButton() {
+  <button
+    class="icon"
+    aria-label={if sounds.is_muted { "Turn the sound on" } else { "Turn the sound off" }}
+    on.click={sounds.toggle()}
+  >
+    <Icon name={if sounds.is_muted { icons.volume_x } else { icons.volume_2 }}/>
+  </button>
 }
 
 view Progress() {

@@ -1,0 +1,29 @@
+import test_tabs { wait }
+import ./playing { start_ride }
+
+data Earplugs {}
+
+Earplugs is Speaker {
+  fn wake(self) {}
+  fn play(self, _note: Note) {}
+}
+
+test "bumps are heard until the sound is turned off, and it stays off"
+    with test_tabs, Speaker = Earplugs {} {
+  tab = start_ride(road: "Oak Hollow")
+  tab.resize(600, 400)
+  tab.key_down("space")
+  wait(3s)
+  expect Speaker.play.calls.is_empty()
+  wait(3s)
+  tab.click("Turn the sound off")
+  heard = Speaker.play.calls.size
+  wait(2s)
+  expect Speaker.play.calls.size == heard and heard > 0
+
+  tab.reload()
+  tab.click("Ride Oak Hollow")
+  expect tab.is_visible("Turn the sound on")
+  tab.press("m")
+  expect tab.is_visible("Turn the sound off")
+}
