@@ -13,7 +13,12 @@ import ./views/riding { Riding }
 with Speaker = WebAudio {}
 
 view Page() {
-  <main class="light" on.keydown={press_key(event)} on.keydown.escape.prevent={game.pause()} on.keyup={release_key(event)}>
+  <main
+    class="light"
+    on.keydown={press_key(event)}
+    on.keydown.escape.prevent={game.pause()}
+    on.keyup={release_key(event)}
+  >
     <Canvas
       class="scene"
       aria-label="A rider on {game.ride.road.title}, with a jar behind her and eggs in front"

@@ -1,7 +1,9 @@
 // The ride that's under way, and the clock that drives it.
 import ./art/exclamations { Exclamations }
 import ./controls
+import ./records
 import ./rules/happenings { watch_tick }
+import ./rules/market { delivery_of }
 import ./rules/ride { Ride }
 import ./rules/ticks { tick_seconds }
 import ./sounds
@@ -60,6 +62,7 @@ task run_ride {
   }
 
   @phase = :at_market
+  records.enter(@ride.road, delivery_of(@ride))
 }
 
 fn tick() {

@@ -2,7 +2,14 @@
 import browser
 
 // A note slides from one pitch to another, in hertz, as it fades. A reedy one has a rougher tone.
-pub data Note { from: F64, to: F64, seconds: F64, volume: F64, delay: F64 = 0.0, is_reedy: Bool = false }
+pub data Note {
+  from: F64,
+  to: F64,
+  seconds: F64,
+  volume: F64,
+  delay: F64 = 0.0,
+  is_reedy: Bool = false,
+}
 
 pub port Speaker {
   // A browser allows sound only if this is called from a click or a key press.

@@ -1,5 +1,5 @@
-// The trace of a ride, with a column for each meter. The jar's slosh is above the road that she rode,
-// and the basket's jolts are below it.
+// The trace of a ride, with a column for each meter. The jar's slosh is above the road that she
+// rode, and the basket's jolts are below it.
 import ../rules/cream { Stage }
 import ../rules/eggs { Jolt, describe_jolt, jolt_limit }
 import ../rules/trace { Trace }
@@ -20,10 +20,10 @@ const faint_ink = "#6f5a48"
 
 // Cream's own colors are too pale to show on paper.
 pub table slosh_color(stage: Stage) -> Literal {
-  :runny => "#8fbccb"
-  :thick => "#5b8fa8"
+  :runny   => "#8fbccb"
+  :thick   => "#5b8fa8"
   :whipped => "#c9789a"
-  :butter => "#f0b81e"
+  :butter  => "#f0b81e"
 }
 
 pub fn draw(pen: Pen, trace: Trace) {
@@ -71,7 +71,14 @@ fn draw_jolts(pen: Pen, trace: Trace) {
   pen.box(0.0, limit_y - 0.75, pen.width, 1.5, red)
   pen.box(0.0, jolt_base, pen.width, 1.0, faint_ink)
   pen.write("Jolts in the basket", 0.0, jolt_top - 7.0, 14.0, ink, align: :left)
-  pen.write("Limit {describe_jolt(jolt_limit)}", pen.width, jolt_top - 7.0, 14.0, red, align: :right)
+  pen.write(
+    "Limit {describe_jolt(jolt_limit)}",
+    pen.width,
+    jolt_top - 7.0,
+    14.0,
+    red,
+    align: :right,
+  )
   for meter in trace.meters_of_breaks() {
     x = (x_of(pen, trace, meter) + x_of(pen, trace, meter + 1)) / 2.0
     pen.place(Placing { x, y: limit_y + 8.0, scale: 1.3 }, () => cargo.draw_broken_egg(pen))

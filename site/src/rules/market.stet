@@ -1,4 +1,5 @@
 // What the customer pays for a delivery, in pence.
+import json { Json }
 import ./cream { Stage, whole_lump_grams }
 import ./eggs { eggs_packed }
 import ./ride { Ride }
@@ -61,6 +62,8 @@ pub table Rosette | label: Str {
   eggs            | "Every egg whole"
   bell            | "Butter before the bell"
 }
+
+pub Rosette is Json
 
 pub fn Delivery.wins(self, rosette: Rosette) -> Bool {
   match rosette {

@@ -30,6 +30,8 @@ p { font-size: 0.95rem; }
 
 .road:hover, .road:focus-visible { border-color: #f0b81e; background: #fff6d2; }
 .road strong { font: bold 1.25rem var(--font-heading); }
+.best { display: flex; align-items: center; gap: 2px; font-weight: bold; }
+.best span { display: flex; font-size: 1.15rem; }
 .advice { grid-column: 1 / 3; color: var(--faint-ink); }
 .map { grid-column: 1 / 3; width: 100%; height: 21px; margin-top: 4px; contain: size; }
 

@@ -1,7 +1,10 @@
 // The first screen, which tells the story and offers the roads.
+import icons { Icon }
 import ../art/route
+import ../art/stall { rosette_color }
 import ../game
-import ../rules/market { bell_seconds }
+import ../records
+import ../rules/market { bell_seconds, pounds }
 import ../rules/road { Road }
 import ./canvas { Canvas }
 import ./legend { SurfaceLegend }
@@ -29,6 +32,16 @@ view RoadChoice(road: Road) {
     on.click={game.set_off(road)}
   >
     <strong>{road.title}</strong>
+    if records.best_on(road) is some(best) {
+      <span class="best">
+        for index, rosette in best.rosettes key index {
+          <span title={rosette.label} style.color={rosette_color(rosette)}>
+            <Icon name={icons.award}/>
+          </span>
+        }
+        "Best {pounds(best.pence)}"
+      </span>
+    }
     <span class="advice">"{road.advice} · {road.length().to_fixed(0)} m"</span>
     <Canvas
       class="map"

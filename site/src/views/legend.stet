@@ -12,6 +12,8 @@ pub view Key(color: Literal, children: view()) {
 
 pub view SurfaceLegend() {
   <Legend>
-    for surface in Surface.all { <Key color={surface_color(surface)}>{surface.label}</Key> }
+    for surface in Surface.all {
+      <Key color={surface_color(surface)}>{surface.label}</Key>
+    }
   </Legend>
 }

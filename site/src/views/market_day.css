@@ -20,7 +20,7 @@
 .results { display: flex; flex-direction: column; gap: 10px; }
 h1, p, dl, dt, dd, ul, li { margin: 0; padding: 0; }
 h1 { color: var(--red); font-size: 1.65rem; font-style: italic; line-height: 1.15; outline: none; }
-.journey { color: var(--faint-ink); }
+.journey, .record { color: var(--faint-ink); }
 
 .receipt { display: grid; grid-template-columns: 1fr auto; gap: 6px 0; font-variant-numeric: tabular-nums; }
 .receipt :is(dt, dd) { color: var(--ink); font-size: 0.95rem; font-weight: normal; }

@@ -2,6 +2,7 @@
 import icons { Icon }
 import ../art/stall
 import ../game
+import ../records
 import ../rules/market { Delivery, Rosette, delivery_of, pounds }
 import ./canvas { Canvas }
 import ./ride_trace { RideTrace }
@@ -20,6 +21,15 @@ pub view MarketDay() {
       <h1 tabindex="-1" autofocus>"“{remark_on(@delivery)}”"</h1>
       <p class="journey">"{game.ride.road.title} in {@delivery.seconds} seconds"</p>
       <Receipt delivery={@delivery}/>
+      if records.best_on(game.ride.road) is some(best) {
+        <p class="record">
+          if best.pence > @delivery.total_pence() {
+            "Your best on this road is {pounds(best.pence)}."
+          } else {
+            "That’s your best on this road."
+          }
+        </p>
+      }
       <Rosettes delivery={@delivery}/>
       <footer>
         <button class="primary" on.click={game.set_off(game.ride.road)}>"Ride again"</button>

@@ -8,6 +8,7 @@ test "butter and a broken egg are on both the receipt and the counter" with test
   expect text_of(tab, ".journey") == "Mill Boardwalk in 48 seconds"
   expect text_of(tab, "dt") == "Butter, 250 g at 2p | 5 eggs at 40p | Tip, 12 s early at 5p | Total"
   expect text_of(tab, "dd") == "£5.00 | £2.00 | £0.60 | £7.60"
+  expect text_of(tab, ".record") == "That’s your best on this road."
   expect text_of(tab, ".won") == "A full pat of butter | Butter before the bell"
 
   // These are the pat, the fifth egg, the sixth egg's yolk, and the places of the three rosettes.

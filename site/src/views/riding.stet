@@ -15,7 +15,9 @@ pub view Riding() {
     <Coach/>
     <div class="tools">
       <SoundButton/>
-      <button class="icon" aria-label="Pause" on.click={game.pause()}><Icon name={icons.pause}/></button>
+      <button class="icon" aria-label="Pause" on.click={game.pause()}>
+        <Icon name={icons.pause}/>
+      </button>
     </div>
     <Progress/>
     <Pads/>

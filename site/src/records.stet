@@ -1,0 +1,13 @@
+// The browser remembers the best results on each road.
+import storage
+import ./rules/best { Best }
+import ./rules/market { Delivery }
+import ./rules/road { Road }
+
+live saved = storage.slot("bests", Map<Text, Best>())
+
+pub fn best_on(road: Road) -> Best? { @saved.value.get(road.name) }
+
+pub fn enter(road: Road, delivery: Delivery) {
+  @saved.change(bests => bests.get_or_insert(road.name, Best {}).add(delivery))
+}

@@ -1,0 +1,28 @@
+import test_tabs { css, open_blank_tab }
+import ./playing { hold_to_market, start_ride, text_of }
+
+with test_tabs
+
+test "a poorer ride keeps the best takings, and adds its rosette to those already won" {
+  set_time_limit(120s)
+  tab = start_ride(road: "Oak Hollow")
+  tab.store(:local, "bests", `{"wood": {"pence": 700, "rosettes": ["eggs"]}}`)
+  hold_to_market(tab, ["space"])
+  expect text_of(tab, "dd.total, .record") == "£4.98 | Your best on this road is £7.00."
+
+  tab.reload()
+  expect text_of(tab, ".best") == "Best £7.00"
+  expect tab.has_text("Ride Oak Hollow", "£7.00")
+  expect tab.count(css(".best [title]")) == 2
+  expect tab.count(css(".best [title='Every egg whole'], .best [title='Butter before the bell']"))
+    == 2
+}
+
+test "records that can't be read don't stop the game" {
+  tab = open_blank_tab()
+  tab.store(:local, "bests", `{"wood": {"pence": -3}}`)
+  tab.visit("/")
+  expect tab.count(css(".best")) == 0
+  tab.click("Ride Oak Hollow")
+  expect text_of(tab, ".meters") == "180 m to market"
+}
