@@ -34,6 +34,11 @@ pub fn Pen.disc(self, x: F64, y: F64, radius: F64, color: Str) {
 
 pub fn Pen.box(self, x: F64, y: F64, width: F64, height: F64, color: Str, corner: F64 = 0.0) {
   @context.fill_style = color
+  if corner == 0.0 {
+    @context.fill_rect(x, y, width, height)
+    return
+  }
+
   @context.begin_path()
   @context.round_rect(x, y, width, height, [corner])
   @context.fill()

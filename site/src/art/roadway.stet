@@ -106,8 +106,9 @@ fn draw_root(pen: Pen, index: Int, rise: F64) {
 
 fn draw_flowers(pen: Pen, camera: Camera, road: Road) {
   camera.along(21.0, (index, x) => {
-    edge = ground_y(road, x / 100.0, near_edge) + 26.0
-    pen.place(Placing { x, y: edge + 330.0 * jitter(index, 3).powi(2) }, () => {
+    y = ground_y(road, x / 100.0, near_edge) + 26.0 + 330.0 * jitter(index, 3).powi(2)
+    if y > camera.bottom + 25.0 { return }
+    pen.place(Placing { x, y }, () => {
       pen.stroke("M0 0q-1-8-7-12M0 0v-17M0 0q2-8 8-11", "#2c552e55", 2.2)
       if index % 2 != 0 { return }
       pen.disc(0.0, -19.0, 5.0, petal_colors[index.floor_mod(3)])

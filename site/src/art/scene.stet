@@ -2,7 +2,7 @@
 import ../rules/ride { Ride }
 import ../rules/road { Road }
 import ./buildings
-import ./camera { following, ground_y }
+import ./camera { Camera, following, ground_y }
 import ./cyclist
 import ./exclamations { Exclamations }
 import ./landscape
@@ -16,16 +16,21 @@ pub fn draw(pen: Pen, ride: Ride, shouts: Exclamations, seconds: F64) {
   landscape.draw(pen, camera, ride.road, seconds)
   camera.shoot(pen, () => {
     roadway.draw(pen, camera, ride.road)
-    pen.place(roadside(ride.road, 0.0), () => buildings.draw_dairy(pen))
-    pen.place(
-      roadside(ride.road, ride.road.length() + 3.0),
-      () => buildings.draw_stall(pen, () => stall.draw_customer(pen, 0.0, seconds)),
-    )
+    draw_ends_of_road(pen, camera, ride.road, seconds)
     cyclist.draw(pen, ride)
     (distance, across) = (ride.bicycle.distance, ride.bicycle.across)
     rear_wheel = Placing { x: distance * 100.0, y: ground_y(ride.road, distance, across) }
     pen.place(rear_wheel, () => shouts.draw(pen, ride.ticks))
   })
+}
+
+fn draw_ends_of_road(pen: Pen, camera: Camera, road: Road, seconds: F64) {
+  if camera.left < 100.0 { pen.place(roadside(road, 0.0), () => buildings.draw_dairy(pen)) }
+  if camera.right > road.length() * 100.0 {
+    pen.place(roadside(road, road.length() + 3.0), () => {
+      buildings.draw_stall(pen, () => stall.draw_customer(pen, 0.0, seconds))
+    })
+  }
 }
 
 fn roadside(road: Road, distance: F64) -> Placing {
