@@ -34,6 +34,15 @@ canvas { display: block; }
 
 .panel { border-radius: 16px; background: var(--paper); box-shadow: 0 3px 0 #3b2a2033; }
 
+dialog { color: var(--ink); background: var(--paper); }
+dialog h2 { color: var(--red); font-size: 1.6rem; }
+
+/* On a phone the first screen's panel would hide the rider, so she goes above it. */
+@media (max-width: 760px) {
+  .at-dairy { background: #82b258; }
+  .at-dairy .scene { position: absolute; height: 320px; }
+}
+
 @media (pointer: coarse) {
   .keys-only { display: none; }
 }

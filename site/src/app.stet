@@ -15,6 +15,7 @@ with Speaker = WebAudio {}
 view Page() {
   <main
     class="light"
+    class.at-dairy={game.phase == :choosing}
     on.keydown={press_key(event)}
     on.keydown.escape.prevent={game.pause()}
     on.keyup={release_key(event)}

@@ -14,9 +14,12 @@ pub fn following(pen: Pen, road: Road, distance: F64) -> Camera {
   scale = min(pen.height / 700.0, pen.width / 680.0)
   (width, height) = (pen.width / scale, pen.height / scale)
   left = distance * 100.0 - (width * 0.3 - 110.0)
-  top = -road.elevation(distance + 2.0) * 100.0 - height * 0.7 + track_depth
+  top = -road.elevation(distance + 2.0) * 100.0 - road_level(width, height) + track_depth
   Camera { left, top, right: left + width, bottom: top + height, scale }
 }
+
+// How far down the screen the road is. An upright phone needs more room below it, for thumbs.
+fn road_level(width: F64, height: F64) -> F64 { height * (if height > width { 0.62 } else { 0.7 }) }
 
 pub fn ground_y(road: Road, distance: F64, across: F64) -> F64 {
   across * track_depth - road.elevation(distance) * 100.0
@@ -26,7 +29,7 @@ pub fn ground_y(road: Road, distance: F64, across: F64) -> F64 {
 // horizon.
 pub fn Camera.distant(self, pace: F64) -> Camera {
   (left, height) = (@left * pace, @bottom - @top)
-  top = 130.0 - height * 0.7
+  top = 130.0 - road_level(@right - @left, height)
   Camera { left, top, right: left + @right - @left, bottom: top + height, scale: @scale }
 }
 

@@ -36,7 +36,7 @@ p { font-size: 0.95rem; }
 .map { grid-column: 1 / 3; width: 100%; height: 21px; margin-top: 4px; contain: size; }
 
 @media (max-width: 760px) {
-  .choosing { place-self: start center; gap: 6px; margin: 8px 0; padding: 14px; }
+  .choosing { place-self: start center; gap: 6px; margin: 264px 0 8px; padding: 14px; }
   p { font-size: 0.85rem; }
   .story { font-size: 1rem; }
   .road { padding: 5px 10px 8px; }

@@ -1,4 +1,4 @@
-import test_tabs { open_tab, wait }
+import test_tabs { css, open_tab, wait }
 import ../playing { color_in, text_of }
 
 with test_tabs
@@ -26,4 +26,11 @@ test "Space chooses a road without pedaling off" {
   tab.press_in("Ride Oak Hollow", "space")
   wait(2s)
   expect text_of(tab, ".progress span") == "180 m to market | Bell in 60 s"
+}
+
+test "on a phone, the panel fits, and leaves the rider in sight" {
+  tab = open_tab("/")
+  tab.resize(360, 640)
+  expect not tab.overflows_horizontally(css("html"))
+  expect tab.bounding_box(css(".choosing")).y > tab.bounding_box(css(".scene")).height * 0.75
 }
