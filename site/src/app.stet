@@ -46,6 +46,6 @@ fn press_key(event: KeyEvent) {
   move = controls.move_for_key(event.code) else return
 
   // A key that's still held when the ride ends mustn't scroll the results away.
-  if game.phase == :riding or controls.is_held(move) { event.prevent_default() }
+  if game.phase == :riding or controls.is_down(event.code) { event.prevent_default() }
   if game.phase == :riding { controls.press(event.code, move) }
 }

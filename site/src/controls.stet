@@ -38,9 +38,11 @@ pub table move_for_key(code: Str) -> Move? {
 
 pub fn is_held(move: Move) -> Bool { @held.any((_, other) => other == move) }
 
+pub fn is_down(holder: Str) -> Bool { @held.has(holder) }
+
 pub fn press(holder: Str, move: Move) {
   // A key that repeats steers only once.
-  if @held.has(holder) { return }
+  if is_down(holder) { return }
   @held[holder] = move
   if move == :steer_up { @track = max(@track - 1, 0) }
   if move == :steer_down { @track = min(@track + 1, track_count - 1) }

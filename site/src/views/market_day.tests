@@ -56,3 +56,14 @@ test "the customer's highest praise is for all three rosettes" (delivery: Delive
 
 expect remark_on(Delivery { stage: :butter, grams: 250, eggs: 6, seconds: 59 })
   .starts_with("The best")
+
+test "a pad that was held to the end doesn't take Space from the buttons" with test_tabs {
+  set_time_limit(120s)
+  tab = start_ride(road: "Oak Hollow")
+  tab.point_at("Pedal", 20.0, 20.0)
+  tab.pointer_down()
+  hold_to_market(tab, ["right"])
+  tab.pointer_up()
+  tab.press_in("Ride again", "space")
+  expect text_of(tab, ".meters") == "180 m to market"
+}
