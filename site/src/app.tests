@@ -16,3 +16,11 @@ test "the rider starts with half a jar of white cream" {
   expect tab.color_at(css(".scene"), 234.0, 462.0) == TestColor { r: 255, g: 255, b: 255, a: 255 }
   expect tab.color_at(css(".scene"), 234.0, 428.0) == TestColor { r: 143, g: 188, b: 203, a: 255 }
 }
+
+test "clicking and typing at random breaks nothing" {
+  set_time_limit(180s)
+  tab = open_tab("/")
+  tab.resize(600, 400)
+  tab.set_frame_rate(2)
+  tab.run_random_steps(40)
+}
