@@ -39,7 +39,6 @@ dialog h2 { color: var(--red); font-size: 1.6rem; }
 
 /* On a phone the first screen's panel would hide the rider, so she goes above it. */
 @media (max-width: 760px) {
-  .at-dairy { background: #82b258; }
   .at-dairy .scene { position: absolute; height: 320px; }
 }
 
