@@ -1,4 +1,5 @@
 import test_tabs { TestColor, css, open_tab, wait }
+import ./playing { start_ride }
 
 with test_tabs
 
@@ -15,6 +16,19 @@ test "the rider starts with half a jar of white cream" {
   wait(100ms)
   expect tab.color_at(css(".scene"), 234.0, 462.0) == TestColor { r: 255, g: 255, b: 255, a: 255 }
   expect tab.color_at(css(".scene"), 234.0, 428.0) == TestColor { r: 143, g: 188, b: 203, a: 255 }
+}
+
+test "each track is drawn with the surface that the map gives it" {
+  tab = start_ride(road: "Oak Hollow")
+  tab.key_down("space")
+  wait(5s)
+
+  // About 18 m along, the middle track has orange planks, and the near one has gray cobbles.
+  row = List.filled_by(10, step => 450.0 + 9.0 * F64(step))
+  middle = row.map(x => tab.color_at(css(".scene"), x, 556.0))
+  near = row.map(x => tab.color_at(css(".scene"), x, 612.0))
+  expect middle.count(color => color.r - color.b > 100) > 5
+  expect near.all(color => color.r - color.b < 10)
 }
 
 test "clicking and typing at random breaks nothing" {

@@ -19,7 +19,9 @@ pub fn following(pen: Pen, road: Road, distance: F64) -> Camera {
 }
 
 // How far down the screen the road is. An upright phone needs more room below it, for thumbs.
-fn road_level(width: F64, height: F64) -> F64 { height * (if height > width { 0.62 } else { 0.7 }) }
+fn road_level(width: F64, height: F64) -> F64 {
+  height * (if height > width { 0.62 } else { 0.7 })
+}
 
 pub fn ground_y(road: Road, distance: F64, across: F64) -> F64 {
   across * track_depth - road.elevation(distance) * 100.0

@@ -25,7 +25,10 @@ pub fn draw(pen: Pen, ride: Ride, shouts: Exclamations, seconds: F64) {
 }
 
 fn draw_ends_of_road(pen: Pen, camera: Camera, road: Road, seconds: F64) {
-  if camera.left < 100.0 { pen.place(roadside(road, 0.0), () => buildings.draw_dairy(pen)) }
+  if camera.left < 100.0 {
+    pen.place(roadside(road, 0.0), () => buildings.draw_dairy(pen))
+  }
+
   if camera.right > road.length() * 100.0 {
     pen.place(Placing { ..roadside(road, road.length() + 2.0), scale: 0.75 }, () => {
       buildings.draw_stall(pen, () => stall.draw_customer(pen, 0.0, seconds))

@@ -14,6 +14,8 @@ test "a sprint down a smooth track leaves both gauges at nothing" {
   tab.key_down("right")
   wait(6s)
   expect text_of(tab, ".meters") != "270 m to market"
+  to_go = text_of(tab, ".meters").words().list()[0].to_float() else 0.0
+  expect color_in(tab, ".route", 1.0 - to_go / 270.0, 0.83) == "#b8382e"
   expect stage_bars(tab) == ["0", "0", "0", "0"]
   expect text_of(tab, ".basket :is(h2, p span, b)") == "6 eggs | Jolt 0.0 G | Limit 3.0 G"
 }
@@ -26,6 +28,12 @@ test "when an egg breaks, the needle is past the mark" {
   (needle, limit) = (tab.bounding_box(css(".needle")), tab.bounding_box(css(".limit")))
   expect needle.x + needle.width > limit.x + limit.width
   expect tab.count(css(".over")) == 1
+  expect (text_of(tab, ".basket p span").words().list()[1].to_float() else 0.0) > 3.0
+
+  // Once she has stopped, the yolk can be seen running down the basket.
+  tab.key_up("space")
+  wait(5s)
+  expect color_in(tab, ".basket .close-up", 0.656, 0.63) == "#ffae1a"
 }
 
 test "the jar shows each stage in turn" {
