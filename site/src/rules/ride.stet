@@ -34,6 +34,7 @@ pub type Ride {
   claim every method { @jar.cream.butter_grams() >= old @jar.cream.butter_grams() }
   // An egg breaks only when the basket's own jolt passes the marked limit.
   claim every method { @eggs.whole == old @eggs.whole or @basket.jolt > jolt_limit }
+  claim every method { 0 <= old @eggs.whole - @eggs.whole <= 1 }
   // Nobody loses an egg while the gauge says that all is well.
   claim every method {
     if @basket.needle <= jolt_limit { @eggs.whole == old @eggs.whole }
@@ -50,6 +51,12 @@ pub fn Ride.meters_to_go(self) -> Int {
 }
 
 pub fn Ride.tick(edit self, controls: Controls) {
+  // All of the load's movement counts, up to the end of the cream's stage.
+  claim @jar.cream.churning == min(
+    old @jar.cream.churning + micrometers_between(old @jar.load, @jar.load),
+    (old @jar.cream.stage).ends_at,
+  )
+
   // Smooth speed earns nothing.
   claim if @bicycle.is_gliding() and old @jar.is_still() {
     @jar.is_still() and identical(@jar.cream, old @jar.cream)

@@ -5,6 +5,7 @@ with test_tabs
 
 fn ride_a_little() -> BrowserTab {
   tab = start_ride()
+  tab.resize(600, 400)
   tab.key_down("space")
   wait(2250ms)
   tab
