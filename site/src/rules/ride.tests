@@ -21,6 +21,18 @@ test "nothing that she does on a smooth track churns the cream" (moves: List<(Bo
   expect ride.jar.cream.churning == 0 and ride.eggs.whole == 6
 }
 
+test "steering onto a smooth track doesn't catch the bumps of the one beyond it" {
+  var ride = Ride(:lane)
+
+  // From 12 to 24 meters, only the lane's far track has cobbles.
+  while ride.bicycle.distance < 11.0 { ride.tick(Controls { is_pedaling: true, track: 2 }) }
+  while ride.bicycle.distance + wheelbase < 23.9 {
+    ride.tick(Controls { is_pedaling: true, track: 1 })
+  }
+
+  expect ride.jar.cream.churning == 0 and ride.jar.is_still()
+}
+
 test "a skillful rider brings all the butter and all the eggs within a minute" {
   ride = ride_to_market(each(Road.lane, Road.boardwalk, Road.wood), skillful)
   expect ride.jar.cream.butter_grams() == 250

@@ -54,12 +54,19 @@ pub fn Road.surface(self, track: Track, distance: F64) -> Surface {
   @patches(track).get((distance / patch_length).floor().to_int_clamped()) else :smooth
 }
 
+// A wheel that's this near a track's middle feels no other track. Steering overshoots by less, so
+// it doesn't bring her the bumps of the track beyond.
+const track_margin = 0.05
+
 // The height of the bumps under a wheel. `across` is a track's number, or lies between two.
 pub fn Road.bump_height(self, across: F64, distance: F64) -> F64 {
   far = across.floor().to_int_clamped(0, track_count - 2)
-  nearness = (across - F64(far)).clamp(0.0, 1.0)
-  @surface(far, distance).height(distance) * (1.0 - nearness)
-    + @surface(far + 1, distance).height(distance) * nearness
+  far_height = @surface(far, distance).height(distance)
+  near_height = @surface(far + 1, distance).height(distance)
+  nearness = (across - F64(far) - track_margin) / (1.0 - 2.0 * track_margin)
+  if nearness <= 0.0 { return far_height }
+  if nearness >= 1.0 { return near_height }
+  far_height * (1.0 - nearness) + near_height * nearness
 }
 
 const meters_per_radian = 8.0

@@ -28,8 +28,11 @@ test "the ground has no cliffs" {
 test "a wheel between two tracks feels some of each" {
   on_root = Road.wood.bump_height(0.0, 12.75)
   expect on_root > 0.09
-  expect Road.wood.bump_height(0.25, 12.75).is_near(on_root * 0.75, 1e-9)
-  expect Road.wood.bump_height(1.0, 12.75) == 0.0
+  expect Road.wood.bump_height(each(-0.3, 0.049), 12.75) == on_root
+
+  // This is a quarter of the way from one track's margin to the other's.
+  expect Road.wood.bump_height(0.275, 12.75).is_near(on_root * 0.75, 1e-9)
+  expect Road.wood.bump_height(each(0.951, 1.0, 1.049), 12.75) == 0.0
 }
 
 test "the slope is that of the hills that are drawn" {
