@@ -1,7 +1,48 @@
-import test_tabs { css, wait }
-import ./playing { start_ride, text_of }
+import test_tabs { BrowserTab, css, wait }
+import ./playing { color_in, start_ride, text_of }
 
 with test_tabs
+
+// The row of the map, counting from the top, that has the marker of a rider who hasn't set off.
+fn row_of_marker(tab: BrowserTab) -> Int? {
+  [0.17, 0.5, 0.83].find_where(down => color_in(tab, ".route", 0.002, down) == "#b8382e")
+}
+
+test "each key holds the pad that it stands for, and so does a finger" {
+  tab = start_ride()
+  keys = [
+    ("space", "Pedal"), ("up", "Steer up"), ("w", "Steer up"), ("down", "Steer down"),
+    ("s", "Steer down"), ("left", "Lean back"), ("a", "Lean back"), ("right", "Lean forward"),
+    ("d", "Lean forward"),
+  ]
+
+  for (key, pad) in keys {
+    tab.key_down(key)
+    expect tab.name_of(css(".held")) == pad
+    tab.key_up(key)
+    tab.finger_down(pad, 20.0, 20.0)
+    expect tab.name_of(css(".held")) == pad
+    tab.finger_up()
+  }
+}
+
+test "W and ↑ steer up the screen, and S and ↓ steer down it, as far as the verge" {
+  (up, down) = each(("w", "s"), ("up", "down"))
+  tab = start_ride()
+  tab.resize(600, 400)
+  for (key, row) in [(up, 0), (up, 0), (down, 1), (down, 2), (down, 2), (up, 1)] {
+    tab.press(key)
+    wait(750ms)
+    expect row_of_marker(tab) == row
+  }
+}
+
+test "the browser's own shortcuts don't steer" {
+  tab = start_ride()
+  for shortcut in ["ctrl+s", "meta+s", "alt+down"] { tab.press(shortcut) }
+  wait(750ms)
+  expect row_of_marker(tab) == 1
+}
 
 test "the clock waits for the first push of the pedals" {
   tab = start_ride()
@@ -71,7 +112,9 @@ test "no pad or panel covers another, or leaves the screen" {
 
 test "the four pads make a cross, as the arrow keys do" {
   tab = start_ride()
-  [back, up, down, forward] = tab.bounding_boxes(css(".cross .pad")) else panic("four pads")
+  pads = ["Lean back", "Steer up", "Steer down", "Lean forward"].map(pad => tab.bounding_box(pad))
+  expect tab.bounding_boxes(css(".cross .pad")) == pads
+  [back, up, down, forward] = pads else panic("four pads")
   expect back.x < up.x < forward.x
   expect up.x == down.x and up.y < down.y
 }
