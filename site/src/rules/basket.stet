@@ -18,8 +18,27 @@ pub data Basket {
   resting_ticks: Int = 0,
 }
 
-// The jolt is the basket's own acceleration, up or down, and not the wheel's.
+pub spec fn Basket.is_still(self) -> Bool { @height == 0.0 and @climb == 0.0 }
+
+// The jolt is the basket's own acceleration over a tick, up or down, to the nearest tenth of
+// gravity. Rounding can only be bounded for a bounded speed, so this stops at 100 m/s.
+pub spec fn is_true_jolt(before: Basket, after: Basket) -> Bool {
+  gravities = (after.climb - before.climb).abs() / tick_seconds / 9.8
+  if before.climb.abs() <= 100.0 and after.climb.abs() <= 100.0 {
+    F64(after.jolt).is_near(min(gravities * 10.0, 999.0), 0.500_001)
+  } else {
+    true
+  }
+}
+
+// Passes one tick, after the front of the bicycle has moved.
 pub fn Basket.follow(edit self, front: End) {
+  claim is_true_jolt(old self, self)
+  claim if old @is_still() and front == End {} { @is_still() and @jolt == 0 }
+
+  // The needle hides no jolt, and rises only to one that happened.
+  claim @jolt <= @needle <= max(old @needle, @jolt)
+
   acceleration = stiffness * (front.height - @height) + damping * (front.climb - @climb)
   @climb += acceleration * tick_seconds
   @height += @climb * tick_seconds

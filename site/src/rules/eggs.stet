@@ -1,4 +1,5 @@
 // The eggs in the front basket, and what breaks them.
+import ./ticks { ticks_per_second }
 
 // How hard the basket is being thrown about, in tenths of gravity.
 pub type Jolt = Int where 0 <= it <= 999
@@ -20,6 +21,9 @@ pub fn Eggs.new() -> Eggs { Eggs { whole: eggs_packed, settling_ticks: 0 } }
 // Passes one tick, in which the basket had this jolt.
 pub fn Eggs.feel(edit self, jolt: Jolt) {
   claim (@whole < old @whole) == (jolt > jolt_limit and old @whole > 0 and old @settling_ticks == 0)
+  // The others are spared for three quarters of a second, and only after a break.
+  claim @settling_ticks
+    == if @whole < old @whole { ticks_per_second * 3 / 4 } else { max(old @settling_ticks - 1, 0) }
 
   if @settling_ticks > 0 {
     @settling_ticks -= 1

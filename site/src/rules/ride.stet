@@ -1,6 +1,6 @@
 // One ride from the dairy to the market. This ties the bicycle to its load, and states the game's
 // rules.
-import ./basket { Basket }
+import ./basket { Basket, is_true_jolt }
 import ./bicycle { Bicycle, Controls }
 import ./eggs { Eggs, jolt_limit }
 import ./jar { Jar, micrometers_between }
@@ -34,6 +34,7 @@ pub type Ride {
   claim every method { @jar.cream.butter_grams() >= old @jar.cream.butter_grams() }
   // An egg breaks only when the basket's own jolt passes the marked limit.
   claim every method { @eggs.whole == old @eggs.whole or @basket.jolt > jolt_limit }
+  claim every method { is_true_jolt(old @basket, @basket) }
   claim every method { 0 <= old @eggs.whole - @eggs.whole <= 1 }
   // Nobody loses an egg while the gauge says that all is well.
   claim every method {
@@ -61,6 +62,10 @@ pub fn Ride.tick(edit self, controls: Controls) {
   claim if @bicycle.is_gliding() and old @jar.is_still() {
     @jar.is_still() and identical(@jar.cream, old @jar.cream)
   }
+
+  // A jolt over 3.0 G does break an egg, unless they're being spared after a break.
+  claim (@eggs.whole < old @eggs.whole)
+    == (@basket.jolt > 30 and old @eggs.whole > 0 and old @eggs.settling_ticks == 0)
 
   meter = @bicycle.distance.floor().to_int_clamped().to_size_clamped()
   surface = @bicycle.surface_on(@road)
