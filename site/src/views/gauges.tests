@@ -1,10 +1,58 @@
 import test_tabs { BrowserTab, becomes_true, css, role, wait }
 import ../playing { color_in, start_ride, text_of }
+import ../rules/bicycle { Controls }
+import ../rules/ride { Ride }
 
 with test_tabs
 
 fn stage_bars(tab: BrowserTab) -> List<Text> {
   Stage.all.map(stage => tab.attribute(role(:progressbar, stage.label), "aria-valuenow") else "")
+}
+
+// The jolt that the gauge gives in words, in tenths of gravity.
+fn jolt_reading(tab: BrowserTab) -> Int {
+  figure = text_of(tab, ".basket p span").words().list()[1].replace(".", "")
+  figure.to_int() else panic("the gauge shows no number")
+}
+
+// The jolt at which something's right edge stands, on a bar that runs from 0 to 5.0 G.
+fn place_on_bar(tab: BrowserTab, selector: Str) -> F64 {
+  (bar, box) = (tab.bounding_box(css(".basket .bar")), tab.bounding_box(css(selector)))
+  50.0 * (box.x + box.width - bar.x) / bar.width
+}
+
+test "the mark stands at 3.0 G on any screen" {
+  tab = start_ride()
+  for (width, height) in [(1280, 800), (390, 800), (740, 360)] {
+    tab.resize(width, height)
+    expect place_on_bar(tab, ".limit").is_near(30.0, 0.05)
+  }
+}
+
+test "at 3.0 G the needle meets the mark, and only at 3.1 G does it pass it and warn" {
+  set_time_limit(120s)
+  tab = start_ride(road: "Oak Hollow")
+  tab.resize(400, 300)
+  tab.key_down("space")
+  var readings = List<Int>(), eggs = "6 eggs"
+
+  // This looks at every frame of the first 22 seconds.
+  for _ in 0..22 * 4 {
+    wait(250ms)
+    jolt = jolt_reading(tab)
+    readings.push(jolt)
+    expect tab.is_visible(css(".over")) == (jolt > 30)
+    if jolt > 0 { expect place_on_bar(tab, ".needle").is_near(F64(jolt), 0.05) }
+    if jolt <= 30 { expect text_of(tab, ".basket h2") == eggs }
+    eggs = text_of(tab, ".basket h2")
+  }
+
+  expect readings.has(30) and readings.has(31)
+
+  // The same ride with no page has the same hardest jolt.
+  var ride = Ride(:wood)
+  while ride.seconds() < 22 { ride.tick(Controls { is_pedaling: true }) }
+  expect readings.max() == ride.trace.samples.map(sample => Int(sample.hardest_jolt)).max()
 }
 
 test "a sprint down a smooth track leaves both gauges at nothing" {
@@ -45,6 +93,13 @@ test "the jar shows each stage in turn" {
     expect becomes_true(25s, () => text_of(tab, ".jar h2") == label)
     bars = stage_bars(tab)
     expect bars[..done].all(bar => bar == "100") and bars[done + 1..].all(bar => bar == "0")
+    if label != "Butter" { expect text_of(tab, ".jar p") == "Stage {done + 1} of 4" }
+
+    // The bar is filled as far as it tells a screen reader.
+    expect becomes_true(10s, () => (stage_bars(tab)[done].to_int() else 0) >= 10)
+    bar = ".bar[aria-label='{label}']"
+    filled = tab.bounding_box(css("{bar} div")).width / tab.bounding_box(css(bar)).width
+    expect (100.0 * filled).to_fixed(0) == stage_bars(tab)[done]
   }
 
   expect tab.has_text(css(".jar p"), " of 250 g")

@@ -2,6 +2,7 @@ import test_tabs { BrowserTab, css }
 import ../playing { color_in, hold_to_market, start_ride, text_of }
 import ../rules/bicycle { Controls }
 import ../rules/ride { Ride }
+import ../rules/riders { ride_to_market }
 
 fn color_at(tab: BrowserTab, meter: Int, y: F64) -> Text {
   color_in(tab, ".trace", (F64(meter) + 0.5) / 180.0, y / F64(chart_height))
@@ -32,6 +33,7 @@ test "the trace is below the stall, and shows what happened on the ride" with te
 
   // A column is red just where the jolt passed the limit, and the limit's line is to the same
   // scale.
+  expect jolts.has(30) and jolts.has(31)
   for meter, jolt in jolts {
     if jolt >= 20 {
       expect color_at(tab, meter, 175.0) == (if jolt > 30 { "#b8382e" } else { "#8fb982" })
@@ -50,6 +52,24 @@ test "the trace is below the stall, and shows what happened on the ride" with te
 
   // Whipped cream hardly moves, so its columns are short.
   expect [20, 120].map(meter => color_at(tab, meter, 60.0)) == ["#8fbccb", "#000000"]
+}
+
+test "a gentle ride's trace stays under the limit's line" with test_tabs {
+  set_time_limit(120s)
+  ride = ride_to_market(:wood, _ => Controls { is_pedaling: true, lean: :back })
+  jolts = ride.trace.samples.map(sample => sample.hardest_jolt)
+  hardest = jolts.max() else panic("the ride has no trace")
+  meter = jolts.find(hardest) else panic("the hardest jolt is one of them")
+
+  tab = start_ride(road: "Oak Hollow")
+  hold_to_market(tab, ["space", "left"])
+  expect text_of(tab, ".breaks") == "No jolt passed the limit."
+
+  // The scale then ends at 4.0 G, so a tenth of gravity is a pixel and a half. The line covers
+  // only part of its pixel, which rounds its red.
+  column_top = 178.0 - 1.5 * F64(hardest)
+  expect [178.0 - 1.5 * 30.0, column_top - 2.0, column_top + 1.0].map(y => color_at(tab, meter, y))
+    == ["#b7382d", "#000000", "#8fb982"]
 }
 
 expect describe_breaks(Trace()) == "No jolt passed the limit."
