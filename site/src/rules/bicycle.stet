@@ -20,7 +20,13 @@ pub data Controls { is_pedaling: Bool = false, lean: Lean = :upright, track: Tra
 // smooth ground.
 pub data End { height: F64 = 0.0, climb: F64 = 0.0, acceleration: F64 = 0.0, ground: F64 = 0.0 }
 
-fn End.roll_onto(edit self, ground: F64, stiffness: F64) {
+// The prover can't follow `exp`, so this range is checked as the bicycle rolls. Leaning only takes
+// a stiffness from about 75 to 1,800.
+type Stiffness = F64 where 0.0 <= it <= 1e6
+
+fn End.roll_onto(edit self, ground: F64, stiffness: Stiffness) {
+  claim if old self == End {} and ground == 0.0 { self == End {} }
+
   damping = 0.5 * stiffness.sqrt()
   ground_climb = (ground - @ground) / tick_seconds
   push = stiffness * (ground - @height) + damping * (ground_climb - @climb)
@@ -46,6 +52,8 @@ pub data Bicycle {
 }
 
 pub fn Bicycle.roll(edit self, road: Road, controls: Controls) {
+  claim if old @is_level() and @is_on_smooth_ground(road) { @is_level() }
+
   @lean += (controls.lean.amount - @lean) * 9.0 * tick_seconds
   @steer_for(controls.track)
   @drive(road, controls.is_pedaling)
@@ -76,6 +84,13 @@ fn stopping_speed(meters_left: F64) -> F64 { 0.5 + (8.0 * max(meters_left, 0.0))
 pub fn Bicycle.nearest_track(self) -> Track { @across.round().to_int_clamped(0, track_count - 1) }
 
 pub fn Bicycle.surface_on(self, road: Road) -> Surface { road.surface(@nearest_track(), @distance) }
+
+pub fn Bicycle.is_on_smooth_ground(self, road: Road) -> Bool {
+  road.is_smooth_under(@across, @distance) and road.is_smooth_under(@across, @distance + wheelbase)
+}
+
+// Neither end has any bounce in it.
+pub spec fn Bicycle.is_level(self) -> Bool { @rear == End {} and @front == End {} }
 
 pub fn Bicycle.is_gliding(self) -> Bool { @rear.acceleration == 0.0 and @front.acceleration == 0.0 }
 

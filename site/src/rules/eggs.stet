@@ -21,6 +21,7 @@ pub fn Eggs.new() -> Eggs { Eggs { whole: eggs_packed, settling_ticks: 0 } }
 // Passes one tick, in which the basket had this jolt.
 pub fn Eggs.feel(edit self, jolt: Jolt) {
   claim (@whole < old @whole) == (jolt > jolt_limit and old @whole > 0 and old @settling_ticks == 0)
+
   // The others are spared for three quarters of a second, and only after a break.
   claim @settling_ticks
     == if @whole < old @whole { ticks_per_second * 3 / 4 } else { max(old @settling_ticks - 1, 0) }

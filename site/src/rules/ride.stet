@@ -41,7 +41,11 @@ pub type Ride {
     if @basket.needle <= jolt_limit { @eggs.whole == old @eggs.whole }
   }
 
-pub fn Ride.new(road: Road) -> Ride { Ride { road } }
+pub fn Ride.new(road: Road) -> Ride {
+  claim result.is_unshaken() and result.jar.cream.churning == 0 and result.eggs.whole == 6
+
+  Ride { road }
+}
 
 pub fn Ride.has_arrived(self) -> Bool { @bicycle.distance >= @road.length() }
 
@@ -49,6 +53,12 @@ pub fn Ride.seconds(self) -> Size { @ticks / ticks_per_second }
 
 pub fn Ride.meters_to_go(self) -> Int {
   (@road.length() - @bicycle.distance).ceil().to_int_clamped(low: 0)
+}
+
+pub fn Ride.is_on_smooth_ground(self) -> Bool { @bicycle.is_on_smooth_ground(@road) }
+
+pub spec fn Ride.is_unshaken(self) -> Bool {
+  @bicycle.is_level() and @jar.is_still() and @basket.is_still()
 }
 
 pub fn Ride.tick(edit self, controls: Controls) {
@@ -61,6 +71,11 @@ pub fn Ride.tick(edit self, controls: Controls) {
   // Smooth speed earns nothing.
   claim if @bicycle.is_gliding() and old @jar.is_still() {
     @jar.is_still() and identical(@jar.cream, old @jar.cream)
+  }
+
+  // Smooth ground sets nothing moving, whatever her speed, lean or steering, and on any hill.
+  claim if old @is_unshaken() and @is_on_smooth_ground() {
+    @is_unshaken() and @bicycle.is_gliding() and @basket.jolt == 0
   }
 
   // A jolt over 3.0 G does break an egg, unless they're being spared after a break.
@@ -85,4 +100,31 @@ pub fn Ride.tick(edit self, controls: Controls) {
     hardest_jolt: @basket.jolt,
     eggs_broken: eggs_before - @eggs.whole,
   })
+}
+
+fn Ride.after_tick(self, controls: Controls) -> Ride {
+  var ride = self
+  ride.tick(controls)
+  ride
+}
+
+// The lean is here because it sets how a bounce dies away.
+spec fn are_shaken_alike(one: Ride, other: Ride) -> Bool {
+  identical(one.jar, other.jar)
+    and identical(one.bicycle.rear, other.bicycle.rear)
+    and identical(one.bicycle.front, other.bicycle.front)
+    and identical(one.bicycle.lean, other.bicycle.lean)
+}
+
+// However hard the load is still sloshing, smooth ground gives one rider just what it gives
+// another. They may differ in speed, pedaling, steering, hill and road, and one may be standing
+// still.
+pub proof fn smooth_speed_earns_nothing(one: Ride, other: Ride, hers: Controls, theirs: Controls) {
+  require are_shaken_alike(one, other) and hers.lean == theirs.lean
+
+  claim if one.after_tick(hers) returns next and other.after_tick(theirs) returns other_next {
+    if next.is_on_smooth_ground() and other_next.is_on_smooth_ground() {
+      are_shaken_alike(next, other_next)
+    }
+  }
 }

@@ -2,6 +2,7 @@ import ./bicycle { Lean, wheelbase }
 import ./cream { Stage }
 import ./riders { ride_to_market, skillful }
 import ./road { Track }
+import ./surface { patch_length }
 import ./ticks { ticks_per_second }
 
 fn steadily(road: Road, lean: Lean) -> Ride {
@@ -31,6 +32,39 @@ test "steering onto a smooth track doesn't catch the bumps of the one beyond it"
   }
 
   expect ride.jar.cream.churning == 0 and ride.jar.is_still()
+}
+
+test "weaving between two smooth tracks shakes nothing, on any stretch of any road" {
+  road = each(Road.lane, Road.boardwalk, Road.wood)
+  ticks_per_turn = each(10, 60, 170)
+  var stretches = 0
+  for far in 0..2 {
+    for index, patch in road.patches(far) {
+      if patch != :smooth or road.patches(far + 1)[index] != :smooth { continue }
+      start = F64(index) * patch_length
+      var ride = Ride { road, bicycle: Bicycle { distance: start } }
+      while ride.bicycle.distance + wheelbase < start + patch_length - 0.1 {
+        // She sets out from the middle track, and crawls so as to have time to come back.
+        track = if ride.ticks / ticks_per_turn % 2 == 0 { 2 * far } else { 1 }
+        ride.tick(Controls { is_pedaling: ride.bicycle.speed < 0.6, track })
+      }
+
+      expect ride.jar.is_still() and ride.jar.cream.churning == 0
+      stretches += 1
+    }
+  }
+
+  expect stretches > 20
+}
+
+test "the claims about smooth ground apply to a good part of every stage of a ride" {
+  var ride = Ride(:lane), smooth_ticks = [0; 4]
+  while not ride.has_arrived() {
+    ride.tick(Controls { is_pedaling: true })
+    if ride.is_on_smooth_ground() { smooth_ticks[Int(ride.jar.cream.stage)] += 1 }
+  }
+
+  expect smooth_ticks.all(ticks => ticks > ticks_per_second)
 }
 
 test "a skillful rider brings all the butter and all the eggs within a minute" {

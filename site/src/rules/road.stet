@@ -58,8 +58,22 @@ pub fn Road.surface(self, track: Track, distance: F64) -> Surface {
 // it doesn't bring her the bumps of the track beyond.
 const track_margin = 0.05
 
+// Whether a wheel is on a smooth track, or between two of them. A track takes in the steering's
+// overshoot on either side.
+pub fn Road.is_smooth_under(self, across: F64, distance: F64) -> Bool {
+  far = @surface(0, distance) == :smooth
+  middle = @surface(1, distance) == :smooth
+  near = @surface(2, distance) == :smooth
+  (far or across >= 0.96)
+    and (middle or across <= 0.04 or across >= 1.96)
+    and (near or across <= 1.04)
+    and -1.0 <= across <= 3.0
+}
+
 // The height of the bumps under a wheel. `across` is a track's number, or lies between two.
 pub fn Road.bump_height(self, across: F64, distance: F64) -> F64 {
+  claim if @is_smooth_under(across, distance) { identical(result, 0.0) }
+
   far = across.floor().to_int_clamped(0, track_count - 2)
   far_height = @surface(far, distance).height(distance)
   near_height = @surface(far + 1, distance).height(distance)
