@@ -94,6 +94,11 @@ pub spec fn Bicycle.is_level(self) -> Bool { @rear == End {} and @front == End {
 
 pub fn Bicycle.is_gliding(self) -> Bool { @rear.acceleration == 0.0 and @front.acceleration == 0.0 }
 
+// Neither end is being shaken by more than about a millionth of gravity.
+pub fn Bicycle.is_nearly_gliding(self) -> Bool {
+  @rear.acceleration.abs() <= 1e-5 and @front.acceleration.abs() <= 1e-5
+}
+
 // The rack rises with the rear wheel, and swings to and fro as the frame pitches. The bicycle's
 // speed is no part of this.
 pub fn Bicycle.rack_acceleration(self) -> Vector {

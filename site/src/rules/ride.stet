@@ -73,6 +73,11 @@ pub fn Ride.tick(edit self, controls: Controls) {
     @jar.is_still() and identical(@jar.cream, old @jar.cream)
   }
 
+  // That goes for any slosh that has died away, in any stage.
+  claim if @bicycle.is_nearly_gliding() and old @jar.is_settled() {
+    @jar.is_settled() and identical(@jar.cream, old @jar.cream)
+  }
+
   // Smooth ground sets nothing moving, whatever her speed, lean or steering, and on any hill.
   claim if old @is_unshaken() and @is_on_smooth_ground() {
     @is_unshaken() and @bicycle.is_gliding() and @basket.jolt == 0

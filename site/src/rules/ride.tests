@@ -67,6 +67,31 @@ test "the claims about smooth ground apply to a good part of every stage of a ri
   expect smooth_ticks.all(ticks => ticks > ticks_per_second)
 }
 
+// A ride on the boardwalk in mid-slosh, moved to the endless smooth hills behind the dairy.
+fn off_the_bumps(stage: Stage) -> Ride {
+  var ride = Ride(:boardwalk)
+  while ride.jar.cream.percent_through(stage) < 10 { ride.tick(Controls { is_pedaling: true }) }
+  ride.bicycle.distance = -1000.0
+  ride
+}
+
+test "on smooth ground any slosh settles, however she rides" (stage: Stage, moves: List<Controls>) {
+  var ride = off_the_bumps(stage)
+  expect not ride.jar.is_settled()
+
+  // Some of these rhythms rock the frame in time with its own bounce.
+  ticks_per_move = each(12, 22, 240)
+  sprint = Controls { is_pedaling: true, lean: :forward }
+  for tick in 0..25 * ticks_per_second {
+    ride.tick(moves.get(tick / ticks_per_move % (moves.size + 1)) else sprint)
+    if tick >= 20 * ticks_per_second {
+      expect ride.jar.is_settled() and ride.bicycle.is_nearly_gliding()
+    }
+  }
+
+  expect ride.jar.cream.percent_through(stage) < 30
+}
+
 test "a skillful rider brings all the butter and all the eggs within a minute" {
   ride = ride_to_market(each(Road.lane, Road.boardwalk, Road.wood), skillful)
   expect ride.jar.cream.butter_grams() == 250
