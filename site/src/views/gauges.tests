@@ -9,6 +9,15 @@ fn stage_bars(tab: BrowserTab) -> List<Text> {
   Stage.all.map(stage => tab.attribute(role(:progressbar, stage.label), "aria-valuenow") else "")
 }
 
+// Which of the four stages' colors can be seen in the jar's close-up, counting from 0.
+fn stages_in_jar(tab: BrowserTab) -> List<Int> {
+  colors = [0.33, 0.5, 0.67].flat_map(across => {
+    [0.34, 0.48, 0.62, 0.76, 0.9].map(down => color_in(tab, ".jar .close-up", across, down))
+  })
+
+  [0, 1, 2, 3].filter(stage => colors.has(["#ffffff", "#fff6d8", "#ffecb0", "#ffd23f"][stage]))
+}
+
 // The jolt that the gauge gives in words, in tenths of gravity.
 fn jolt_reading(tab: BrowserTab) -> Int {
   figure = text_of(tab, ".basket p span").words().list()[1].replace(".", "")
@@ -82,6 +91,25 @@ test "when an egg breaks, the needle is past the mark" {
   tab.key_up("space")
   wait(5s)
   expect color_in(tab, ".basket .close-up", 0.656, 0.63) == "#ffae1a"
+
+  // Another broke as she slowed, so the fourth egg is whole and the fifth is open.
+  expect text_of(tab, ".basket h2") == "4 eggs"
+  expect [0.22, 0.46].map(across => color_in(tab, ".basket .close-up", across, 0.47))
+    == ["#e9bb8c", "#ffae1a"]
+}
+
+test "the cream lies flat in the close-up until she reaches the bumps" {
+  tab = start_ride(road: "Oak Hollow")
+  tab.resize(400, 300)
+  tab.key_down("space")
+
+  // This spot is just under the surface, beside the glass.
+  for _ in 0..12 {
+    wait(250ms)
+    expect color_in(tab, ".jar .close-up", 0.82, 0.64) == "#ffffff"
+  }
+
+  expect becomes_true(4s, () => color_in(tab, ".jar .close-up", 0.82, 0.64) == "#8fbccb")
 }
 
 test "the jar shows each stage in turn" {
@@ -93,6 +121,7 @@ test "the jar shows each stage in turn" {
     expect becomes_true(25s, () => text_of(tab, ".jar h2") == label)
     bars = stage_bars(tab)
     expect bars[..done].all(bar => bar == "100") and bars[done + 1..].all(bar => bar == "0")
+    expect stages_in_jar(tab) == [done]
     if label != "Butter" { expect text_of(tab, ".jar p") == "Stage {done + 1} of 4" }
 
     // The bar is filled as far as it tells a screen reader.
