@@ -56,6 +56,30 @@ test "the clock waits for the first push of the pedals" {
   expect text_of(tab, ".progress span") == "261 m to market | Bell in 57 s"
 }
 
+test "a ride keeps the same pace on a faster screen" {
+  set_time_limit(120s)
+  tab = start_ride()
+  tab.resize(400, 300)
+  tab.set_frame_rate(60)
+  wait(250ms)
+  tab.key_down("space")
+  wait(3250ms)
+  expect text_of(tab, ".progress span") == "261 m to market | Bell in 57 s"
+}
+
+test "the clock counts down to the bell" {
+  set_time_limit(120s)
+  tab = start_ride()
+  tab.resize(400, 300)
+  tab.key_down("space")
+  wait(500ms)
+  tab.key_up("space")
+  wait(59s)
+  expect text_of(tab, "[role=timer]") == "Bell in 1 s"
+  wait(1s)
+  expect text_of(tab, "[role=timer]") == "The bell has rung"
+}
+
 test "she stops when the pedal is let go, and the clock doesn't" {
   tab = start_ride()
   tab.key_down("space")

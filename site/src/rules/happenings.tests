@@ -1,4 +1,6 @@
 import ./bicycle { Lean }
+import ./market { delivery_of }
+import ./ticks { ticks_per_second }
 
 fn story_of(lean: Lean) -> List<Happening> {
   var ride = Ride(:wood), story = List<Happening>()
@@ -25,4 +27,15 @@ test "each egg, each root and the bell are told once" {
   expect hasty.count(happening => happening == :bump(:roots)) == 34
   expect not hasty.has(:bell)
   expect slow.count(happening => happening == :bell) == 1
+}
+
+test "the bell rings in the very tick in which the tip is lost" {
+  var ride = Ride(:wood), tip = 0
+  while not watch_tick(edit ride, Controls { is_pedaling: true, lean: :back }).has(:bell) {
+    expect not ride.has_arrived()
+    tip = delivery_of(ride).tip_pence()
+  }
+
+  expect ride.ticks == 60 * ticks_per_second
+  expect tip == 5 and delivery_of(ride).tip_pence() == 0
 }

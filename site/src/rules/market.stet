@@ -18,6 +18,9 @@ pub type EggCount = Int where 0 <= it <= eggs_packed
 pub data Delivery { stage: Stage, grams: Grams, eggs: EggCount, seconds: Size }
 
 pub fn delivery_of(ride: Ride) -> Delivery {
+  claim result.stage == ride.jar.cream.stage and result.eggs == ride.eggs.whole
+  claim if result.stage == :butter { result.grams >= 100 } else { result.grams == 0 }
+
   Delivery {
     stage: ride.jar.cream.stage,
     grams: ride.jar.cream.butter_grams(),
@@ -66,6 +69,10 @@ pub table Rosette | label: Str {
 pub Rosette is Json
 
 pub fn Delivery.wins(self, rosette: Rosette) -> Bool {
+  claim if rosette == :butter { result == (@grams == 250) }
+  claim if rosette == :eggs { result == (@eggs == 6) }
+  claim if rosette == :bell { result == (@stage == :butter and @seconds < 60) }
+
   match rosette {
     :butter => @grams == whole_lump_grams
     :eggs => @eggs == eggs_packed

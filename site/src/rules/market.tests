@@ -22,4 +22,9 @@ test "cream that comes early gets no tip" {
   expect rosettes_of(delivery) == [:eggs]
 }
 
+test "cream is worth more the further it has been churned" {
+  deliveries = Stage.all.map(stage => Delivery { stage, grams: 100, eggs: 0, seconds: 60 })
+  expect deliveries.map(delivery => delivery.total_pence()) == [20, 40, 80, 200]
+}
+
 expect pounds(5) == "£0.05"

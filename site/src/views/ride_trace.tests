@@ -3,6 +3,7 @@ import ../playing { color_in, hold_to_market, start_ride, text_of }
 import ../rules/bicycle { Controls }
 import ../rules/ride { Ride }
 import ../rules/riders { ride_to_market }
+import ../rules/trace { Sample }
 
 fn color_at(tab: BrowserTab, meter: Int, y: F64) -> Text {
   color_in(tab, ".trace", (F64(meter) + 0.5) / 180.0, y / F64(chart_height))
@@ -73,3 +74,10 @@ test "a gentle ride's trace stays under the limit's line" with test_tabs {
 }
 
 expect describe_breaks(Trace()) == "No jolt passed the limit."
+
+test "one broken egg is reported too" {
+  var one_break = Trace()
+  one_break.note(0, Sample { surface: :smooth, stage: :runny })
+  one_break.note(1, Sample { surface: :roots, stage: :runny, hardest_jolt: 31, eggs_broken: 1 })
+  expect describe_breaks(one_break) == "An egg broke at 1 m."
+}
