@@ -1,4 +1,4 @@
-import test_tabs { css, open_blank_tab }
+import test_tabs { becomes_true, css, open_blank_tab }
 import ./playing { hold_to_market, start_ride, text_of }
 
 with test_tabs
@@ -16,6 +16,21 @@ test "a poorer ride keeps the best takings, and adds its rosette to those alread
   expect tab.count(css(".best [title]")) == 2
   expect tab.count(css(".best [title='Every egg whole'], .best [title='Butter before the bell']"))
     == 2
+}
+
+test "two tabs that ride at once each keep their own road's record" {
+  set_time_limit(120s)
+  tabs = [start_ride(road: "Oak Hollow"), start_ride(road: "Mill Boardwalk")]
+  for tab in tabs {
+    tab.resize(400, 300)
+    tab.key_down("space")
+  }
+
+  expect becomes_true(100s, () => tabs.all(tab => tab.count(css(".market")) == 1))
+  tabs[0].reload()
+  expect tabs[0].count(css(".best")) == 2
+  expect tabs[0].has_text("Ride Oak Hollow", "Best £4.98")
+  expect tabs[0].has_text("Ride Mill Boardwalk", "Best £7.60")
 }
 
 test "records that can't be read don't stop the game" {
