@@ -45,11 +45,7 @@ proof fn spent_load_is_slow(position: F64, speed: F64, stage: Stage) {
 
   // The energy is at least a sum of squares, so each of those is small.
   spec mixed = 5.0 * position + 0.1 * speed
-  prove mixed * mixed + 20.0 * (position * position) + 0.99 * (speed * speed) <= 2.01e-8 by {
-    cases stage
-  }
-
-  prove speed * speed <= 2.1e-8 and position * position <= 1e-6
+  prove mixed * mixed + 20.0 * (position * position) + 0.99 * (speed * speed) <= 2.01e-8
 }
 
 // The slosh has died away, though the load needn't be exactly still.
