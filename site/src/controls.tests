@@ -9,6 +9,7 @@ fn row_of_marker(tab: BrowserTab) -> Int? {
 }
 
 test "each key holds the pad that it stands for, and so does a finger" {
+  set_time_limit(120s)
   tab = start_ride()
   keys = [
     ("space", "Pedal"), ("up", "Steer up"), ("w", "Steer up"), ("down", "Steer down"),

@@ -19,6 +19,7 @@ pub data Delivery { stage: Stage, grams: Grams, eggs: EggCount, seconds: Size }
 
 pub fn delivery_of(ride: Ride) -> Delivery {
   claim result.stage == ride.jar.cream.stage and result.eggs == ride.eggs.whole
+  claim result.grams == ride.jar.cream.butter_grams() and result.seconds == ride.seconds()
   claim if result.stage == :butter { result.grams >= 100 } else { result.grams == 0 }
 
   Delivery {
