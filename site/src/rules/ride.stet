@@ -87,6 +87,14 @@ pub fn Ride.tick(edit self, controls: Controls) {
   claim (@eggs.whole < old @eggs.whole)
     == (@basket.jolt > 30 and old @eggs.whole > 0 and old @eggs.settling_ticks == 0)
 
+  // They're spared for three quarters of a second of the ride, however gentle or rough it is.
+  claim @eggs.settling_ticks
+    == if @eggs.whole < old @eggs.whole {
+      ticks_per_second * 3 / 4
+    } else {
+      max(old @eggs.settling_ticks - 1, 0)
+    }
+
   meter = @bicycle.distance.floor().to_int_clamped().to_size_clamped()
   surface = @bicycle.surface_on(@road)
   (load_before, eggs_before) = (@jar.load, @eggs.whole)
