@@ -98,6 +98,24 @@ test "when an egg breaks, the needle is past the mark" {
     == ["#e9bb8c", "#ffae1a"]
 }
 
+test "an egg that breaks while the needle is sinking still gets its warning" {
+  set_time_limit(120s)
+  tab = start_ride()
+  tab.resize(400, 300)
+  tab.key_down("space")
+  tab.key_down("right")
+
+  // Some of these eggs break on a smaller jolt, soon after a larger one.
+  for left in reverse 0..6 {
+    expect becomes_true(15s, () => text_of(tab, ".basket h2") == left.with_noun("egg"))
+    for _ in 0..2 {
+      expect jolt_reading(tab) > 30
+      expect tab.is_visible(css(".over"))
+      wait(250ms)
+    }
+  }
+}
+
 test "the cream lies flat in the close-up until she reaches the bumps" {
   tab = start_ride(road: "Oak Hollow")
   tab.resize(400, 300)
