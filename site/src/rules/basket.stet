@@ -1,6 +1,6 @@
 // The basket hangs from the handlebar, and its straw takes the edge off a bump.
 import ./bicycle { End, gravity }
-import ./eggs { Jolt }
+import ./eggs { Jolt, jolt_limit }
 import ./ticks { tick_seconds }
 
 const stiffness = 2500.0
@@ -16,6 +16,8 @@ pub data Basket {
   jolt: Jolt = 0,
   needle: Jolt = 0,
   resting_ticks: Int = 0,
+  // A jolt over the limit keeps the needle past the mark for this long, even if it was sinking.
+  warning_ticks: Int = 0,
 }
 
 pub spec fn Basket.is_still(self) -> Bool { @height == 0.0 and @climb == 0.0 }
@@ -47,12 +49,13 @@ pub fn Basket.follow(edit self, front: End) {
 }
 
 fn Basket.move_needle(edit self) {
+  @warning_ticks = if @jolt > jolt_limit { needle_rest_ticks } else { max(@warning_ticks - 1, 0) }
   if @jolt >= @needle {
     @needle = @jolt
     @resting_ticks = needle_rest_ticks
   } else if @resting_ticks > 0 {
     @resting_ticks -= 1
-  } else {
+  } else if @warning_ticks == 0 or @needle - 1 > jolt_limit {
     @needle -= 1
     @resting_ticks = ticks_per_needle_step
   }

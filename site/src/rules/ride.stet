@@ -43,6 +43,7 @@ pub type Ride {
   // The gauge goes on warning long enough to be seen: for half a second after a break, which is
   // until a quarter of a second of the sparing is left.
   claim if @eggs.settling_ticks > ticks_per_second / 4 { @basket.needle > jolt_limit }
+  claim @eggs.settling_ticks <= @basket.warning_ticks + ticks_per_second / 4
 
 pub fn Ride.new(road: Road) -> Ride {
   claim result.is_unshaken() and result.jar.cream.churning == 0 and result.eggs.whole == 6
