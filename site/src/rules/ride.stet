@@ -2,6 +2,7 @@
 // rules.
 import ./basket { Basket, is_true_jolt }
 import ./bicycle { Bicycle, Controls }
+import ./cream { Stage }
 import ./eggs { Eggs, jolt_limit }
 import ./jar { Jar, micrometers_between }
 import ./road { Road }
@@ -32,6 +33,8 @@ pub type Ride {
   claim every method { 0 <= Int(@jar.cream.stage) - Int(old @jar.cream.stage) <= 1 }
   claim every method { @jar.cream.churning >= old @jar.cream.churning }
   claim every method { @jar.cream.butter_grams() >= old @jar.cream.butter_grams() }
+  // The trace is never ahead of the cream.
+  claim every sample in @trace.samples { Int(sample.stage) <= Int(@jar.cream.stage) }
   // An egg breaks only when the basket's own jolt passes the marked limit.
   claim every method { @eggs.whole == old @eggs.whole or @basket.jolt > jolt_limit }
   claim every method { is_true_jolt(old @basket, @basket) }
@@ -98,6 +101,11 @@ pub fn Ride.tick(edit self, controls: Controls) {
     } else {
       max(old @eggs.settling_ticks - 1, 0)
     }
+
+  // The trace tells of just the stages that the cream has reached.
+  claim every stage: Stage {
+    (@trace.meter_reaching(stage) is not none) == (Int(stage) <= Int(@jar.cream.stage))
+  }
 
   meter = @bicycle.distance.floor().to_int_clamped().to_size_clamped()
   surface = @bicycle.surface_on(@road)

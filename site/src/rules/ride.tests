@@ -1,5 +1,4 @@
 import ./bicycle { Lean, wheelbase }
-import ./cream { Stage }
 import ./riders { ride_to_market, skillful }
 import ./road { Track }
 import ./surface { patch_length }
