@@ -33,8 +33,9 @@ pub fn Trace.note(edit self, meter: Size, tick: Sample) {
   }
 }
 
+// A meter keeps only its last stage, and the cream may pass through several in one.
 pub fn Trace.meter_reaching(self, stage: Stage) -> Int? {
-  @samples.find_where(sample => sample.stage == stage)
+  @samples.find_where(sample => Int(sample.stage) >= Int(stage))
 }
 
 // A meter is listed once for each egg that broke in it.
