@@ -142,3 +142,13 @@ test "however she rides, she stays on the road" (road: Road, moves: List<Control
     }
   }
 }
+
+test "the lump doesn't knock her off the road as she sprints along its edge" {
+  churn = Controls { is_pedaling: true, lean: :back, track: 0 }
+  sprint = Controls { is_pedaling: true, lean: :forward, track: 2 }
+  var ride = Ride(:wood)
+  while not ride.has_arrived() {
+    ride.tick(if ride.bicycle.distance < 120.0 { churn } else { sprint })
+    expect ride.bicycle.across < 2.5
+  }
+}
