@@ -47,6 +47,8 @@ pub type Ride {
   // until a quarter of a second of the sparing is left.
   claim if @eggs.settling_ticks > ticks_per_second / 4 { @basket.needle > jolt_limit }
   claim @eggs.settling_ticks <= @basket.warning_ticks + ticks_per_second / 4
+  // However the lump knocks her about, she's on one of the road's three tracks.
+  claim -0.5 < @bicycle.across < 2.5
 
 pub fn Ride.new(road: Road) -> Ride {
   claim result.is_unshaken() and result.jar.cream.churning == 0 and result.eggs.whole == 6
