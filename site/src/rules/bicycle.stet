@@ -63,9 +63,17 @@ pub fn Bicycle.roll(edit self, road: Road, controls: Controls) {
   @front.roll_onto(road.bump_height(@across, @distance + wheelbase), 280.0 * (1.3 * @lean).exp())
 }
 
+// The lump can knock her as far as a verge, just inside the edge of an outer track.
+const far_verge = -0.49
+const near_verge = F64(track_count - 1) + 0.49
+
 fn Bicycle.steer_for(edit self, track: Track) {
   @swerve += (60.0 * (F64(track) - @across) - 13.0 * @swerve) * tick_seconds
   @across += @swerve * tick_seconds
+  if far_verge <= @across <= near_verge { return }
+
+  @across = if @across < far_verge { far_verge } else { near_verge }
+  @swerve = 0.0
 }
 
 // She can stand on the pedals when she leans forward, and barely reach them when she leans back.
