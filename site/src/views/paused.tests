@@ -34,6 +34,14 @@ test "after the pause button has been clicked, Space pedals and doesn't pause ag
   expect not tab.is_visible("Ride on")
 }
 
+test "letting go of the pedal after clicking Pause doesn't ride on" {
+  tab = ride_a_little()
+  tab.click("Pause")
+  tab.key_repeat("space")
+  tab.key_up("space")
+  expect tab.is_visible("Ride on")
+}
+
 test "leaving the tab pauses the ride" {
   tab = ride_a_little()
   tab.hide()
