@@ -38,6 +38,19 @@ test "W and ↑ steer up the screen, and S and ↓ steer down it, as far as the 
   }
 }
 
+test "a key that's held through a pause steers only once" {
+  (back, key) = each(("down", "up"), ("w", "s"))
+  tab = start_ride()
+  tab.resize(600, 400)
+  tab.press(back)
+  tab.key_down(key)
+  tab.click("Pause")
+  tab.click("Ride on")
+  tab.key_repeat(key)
+  wait(1s)
+  expect row_of_marker(tab) == 1
+}
+
 test "the browser's own shortcuts don't steer" {
   tab = start_ride()
   for shortcut in ["ctrl+s", "meta+s", "alt+down"] { tab.press(shortcut) }

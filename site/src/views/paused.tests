@@ -42,6 +42,31 @@ test "letting go of the pedal after clicking Pause doesn't ride on" {
   expect tab.is_visible("Ride on")
 }
 
+fn hold_on_and_let_go(tab: BrowserTab, key: Str, is_paused: Bool) {
+  for _ in 0..2 {
+    tab.key_repeat(key)
+    expect tab.is_visible("Ride on") == is_paused
+  }
+
+  tab.key_up(key)
+  expect tab.is_visible("Ride on") == is_paused
+}
+
+test "no key that's held into a pause ends it, and none that's held out of one starts another" {
+  set_time_limit(120s)
+  tab = start_ride()
+  tab.resize(600, 400)
+  for key in ["p", "escape", "space", "enter", "m", "up", "down", "left", "right"] {
+    tab.key_down(key)
+    if not tab.is_visible("Ride on") { tab.click("Pause") }
+    hold_on_and_let_go(tab, key, is_paused: true)
+
+    tab.key_down(key)
+    if tab.is_visible("Ride on") { tab.click("Ride on") }
+    hold_on_and_let_go(tab, key, is_paused: false)
+  }
+}
+
 test "leaving the tab pauses the ride" {
   tab = ride_a_little()
   tab.hide()
