@@ -17,7 +17,7 @@ view Page() {
     class="light"
     class.at-dairy={game.phase == :choosing}
     on.keydown={press_key(event)}
-    on.keydown.escape.prevent={game.pause()}
+    on.keydown.escape.prevent={if not event.repeat { game.pause() }}
     on.keyup={release_key(event)}
   >
     <Canvas
@@ -47,5 +47,8 @@ fn press_key(event: KeyEvent) {
 
   // A key that's still held when the ride ends mustn't scroll the results away.
   if game.phase == :riding or controls.is_down(event.code) { event.prevent_default() }
+
+  // A pause forgets the held keys. A repeat then brings back the pedal or a lean, but not a turn.
+  if event.repeat and move is :steer_up | :steer_down { return }
   if game.phase == :riding { controls.press(event.code, move) }
 }

@@ -5,7 +5,7 @@ import ../commands
 import ../game
 
 pub view Paused() {
-  <dialog.Dialog aria-label="Paused" on.close={game.resume()} on.keydown={commands.hear(event)}>
+  <dialog.Dialog aria-label="Paused" on.close={game.resume()} on.keydown={press_key(event)}>
     <h2>"A rest by the road"</h2>
     <ul>
       <li><b>"Pedal"</b>" with Space. Let go to slow down."</li>
@@ -20,4 +20,10 @@ pub view Paused() {
       <button class="primary" autofocus on.click={game.resume()}>"Ride on"</button>
     </footer>
   </dialog.Dialog>
+}
+
+fn press_key(event: KeyEvent) {
+  // A key that's still held from the ride mustn't press a button, or close the dialog.
+  if event.repeat and event.key is " " | "Escape" { event.prevent_default() }
+  commands.hear(event)
 }
