@@ -13,7 +13,7 @@ pub view Paused() {
       <li><b>"Lean back"</b>" with ← to spare the eggs. It’s slow going."</li>
       <li><b>"Lean forward"</b>" with → to sprint. The basket takes every bump."</li>
     </ul>
-    <div class="keys-only"><shortcuts.Sheet commands={commands.available}/></div>
+    <div class="keys-only"><shortcuts.Sheet commands={commands.available_in(game.phase)}/></div>
     <footer class="row">
       <button on.click={game.go_back_to_dairy()}>"Choose a road"</button>
       <button on.click={game.set_off(game.ride.road)}>"Start again"</button>
