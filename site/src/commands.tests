@@ -5,3 +5,12 @@ test "on a Colemak keyboard, steering down doesn't start the road again" {
   expect order_for(event, :riding) is none
   expect order_for(event, :paused) == :restart
 }
+
+test "on any keyboard, a key in a ride either moves her or gives its letter's order" {
+  (key, order) = each(("p", Order.pause), ("r", Order.restart), ("m", Order.mute))
+  for place in "ABCDEFGHIJKLMNOPQRSTUVWXYZ".chars {
+    event = KeyEvent { key, code: "Key{place}" }
+    expect order_for(event, :riding) == (if place is 'W' | 'A' | 'S' | 'D' { none } else { order })
+    expect order_for(event, :paused) == order
+  }
+}
