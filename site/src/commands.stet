@@ -1,5 +1,6 @@
 // The keys that do something once, unlike those that are held to ride.
 import widgets/shortcuts { Command }
+import ./controls { move_for_key }
 import ./game { Phase }
 import ./sounds
 
@@ -19,6 +20,9 @@ pub fn available_in(phase: Phase) -> List<Command<Order>> {
 
 fn order_for(event: KeyEvent, phase: Phase) -> Order? {
   if event.repeat { return none }
+
+  // A move goes by a key's place and a command by its letter, so on some keyboards a key is both.
+  if phase == :riding and move_for_key(event.code) is not none { return none }
 
   // Each command is a single key, so the listener has nothing to remember.
   var listener = shortcuts.Listener()
