@@ -37,7 +37,7 @@ view Page() {
 fn release_key(event: KeyEvent) {
   // Some browsers click the focused button when Space comes up.
   if game.phase == :riding { event.prevent_default() }
-  controls.release(event.code)
+  controls.release(:key(event.code))
 }
 
 fn press_key(event: KeyEvent) {
@@ -46,9 +46,9 @@ fn press_key(event: KeyEvent) {
   move = controls.move_for_key(event.code) else return
 
   // A key that's still held when the ride ends mustn't scroll the results away.
-  if game.phase == :riding or controls.is_down(event.code) { event.prevent_default() }
+  if game.phase == :riding or controls.is_down(:key(event.code)) { event.prevent_default() }
 
   // A pause forgets the held keys. A repeat then brings back the pedal or a lean, but not a turn.
   if event.repeat and move is :steer_up | :steer_down { return }
-  if game.phase == :riding { controls.press(event.code, move) }
+  if game.phase == :riding { controls.press(:key(event.code), move) }
 }

@@ -10,8 +10,10 @@ pub table Move | label: Str {
   steer_down   | "Steer down"
 }
 
+pub type Holder = key(code: Text) | pointer(id: Int)
+
 // Each key or finger that's down has an entry, so letting go of one doesn't undo another.
-var held = Map<Text, Move>()
+var held = Map<Holder, Move>()
 var track: Track = 1
 
 pub live current = Controls {
@@ -38,9 +40,11 @@ pub table move_for_key(code: Str) -> Move? {
 
 pub fn is_held(move: Move) -> Bool { @held.any((_, other) => other == move) }
 
-pub fn is_down(holder: Str) -> Bool { @held.has(holder) }
+pub fn is_down(holder: Holder) -> Bool { @held.has(holder) }
 
-pub fn press(holder: Str, move: Move) {
+pub fn is_any_pad_pressed() -> Bool { @held.any((holder, _) => holder is :pointer(_)) }
+
+pub fn press(holder: Holder, move: Move) {
   // A key that repeats steers only once.
   if is_down(holder) { return }
   @held[holder] = move
@@ -48,9 +52,9 @@ pub fn press(holder: Str, move: Move) {
   if move == :steer_down { @track = min(@track + 1, track_count - 1) }
 }
 
-pub fn release(holder: Str) { _ = @held.swap_remove(holder) }
+pub fn release(holder: Holder) { _ = @held.swap_remove(holder) }
 
-pub fn release_all() { @held = Map<Text, Move>() }
+pub fn release_all() { @held = Map<Holder, Move>() }
 
 pub fn reset() {
   release_all()

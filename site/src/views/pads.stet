@@ -19,10 +19,10 @@ view Pad(move: Move, children: view()) {
     class.held={controls.is_held(move)}
     aria-label={move.label}
     tabindex="-1"
-    on.pointerdown={if event.button == 0 { controls.press("pointer {event.id}", move) }}
+    on.pointerdown={if event.button == 0 { controls.press(:pointer(event.id), move) }}
     on.pointermove={}
-    on.pointerup={controls.release("pointer {event.id}")}
-    on.pointercancel={controls.release("pointer {event.id}")}
+    on.pointerup={controls.release(:pointer(event.id))}
+    on.pointercancel={controls.release(:pointer(event.id))}
     on.contextmenu.prevent={}
   >
     children()

@@ -1,6 +1,7 @@
 // What lies over the scene during a ride.
 import icons { Icon }
 import ../art/route
+import ../controls
 import ../game
 import ../rules/market { bell_seconds }
 import ../sounds
@@ -15,9 +16,7 @@ pub view Riding() {
     <Coach/>
     <div class="tools">
       <SoundButton/>
-      <button class="icon" aria-label="Pause" on.click={game.pause()}>
-        <Icon name={icons.pause}/>
-      </button>
+      <Tool label="Pause" on.press={game.pause()}><Icon name={icons.pause}/></Tool>
     </div>
     <Progress/>
     <Pads/>
@@ -25,14 +24,27 @@ pub view Riding() {
 }
 
 view SoundButton() {
-  <button
-    class="icon"
-    aria-label={if sounds.is_muted { "Turn the sound on" } else { "Turn the sound off" }}
-    on.click={sounds.toggle()}
+  <Tool
+    label={if sounds.is_muted { "Turn the sound on" } else { "Turn the sound off" }}
+    on.press={sounds.toggle()}
   >
     <Icon name={if sounds.is_muted { icons.volume_x } else { icons.volume_2 }}/>
+  </Tool>
+}
+
+// A browser makes no click of a tap while another finger is down, as one usually is in a ride.
+view Tool(label: Str, children: view(), on.press) {
+  <button
+    class="icon"
+    aria-label={label}
+    on.click={if not is_second_finger(event) { on.press() }}
+    on.pointerup={if is_second_finger(event) { on.press() }}
+  >
+    children()
   </button>
 }
+
+fn is_second_finger(event: PointerEvent) -> Bool { event.touch and controls.is_any_pad_pressed() }
 
 view Progress() {
   live to_spare = bell_seconds - game.ride.seconds()
