@@ -34,3 +34,9 @@ test "on a phone, the panel fits, and leaves the rider in sight" {
   expect not tab.overflows_horizontally(css("html"))
   expect tab.bounding_box(css(".choosing")).y > tab.bounding_box(css(".scene")).height * 0.75
 }
+
+test "a rosette that has been won is named without a mouse" {
+  tab = open_tab("/")
+  tab.store(:local, "bests", `{"wood": {"pence": 700, "rosettes": ["eggs"]}}`)
+  expect tab.has_text(css(".choosing"), "Every egg whole")
+}
