@@ -1,5 +1,9 @@
+import json
 import test_tabs { css, open_tab, wait }
 import ../playing { color_in, text_of }
+import ../rules/best { Best }
+import ../rules/market { Rosette }
+import ../rules/surface { Surface }
 
 with test_tabs
 
@@ -39,4 +43,18 @@ test "a rosette that has been won is named without a mouse" {
   tab = open_tab("/")
   tab.store(:local, "bests", `{"wood": {"pence": 700, "rosettes": ["eggs"]}}`)
   expect tab.has_text(css(".choosing"), "Every egg whole")
+}
+
+test "the legend names just the rosettes that are shown, on any road" {
+  set_time_limit(120s)
+  tab = open_tab("/")
+  tab.set_frame_rate(4)
+  for road in Road.all {
+    for choice in 0..8 {
+      won = Rosette.all.filter(rosette => (choice >> Int(rosette)) % 2 == 1)
+      tab.store(:local, "bests", "\{\"{road.name}\": {json.encode(Best { rosettes: won })}}")
+      expect tab.count(css("[title]")) == won.size
+      expect tab.texts(css("li"))[Surface.all.size..] == won.map(rosette => "{rosette.label}")
+    }
+  }
 }
