@@ -1,10 +1,14 @@
 // The browser remembers the best results on each road.
 import storage
 import ./rules/best { Best }
-import ./rules/market { Delivery }
+import ./rules/market { Delivery, Rosette }
 import ./rules/road { Road }
 
 live saved = storage.slot("bests", Map<Text, Best>())
+
+pub live rosettes_won = Rosette.all.filter(rosette => {
+  @saved.value.any((_, best) => best.rosettes.has(rosette))
+})
 
 pub fn best_on(road: Road) -> Best? { @saved.value.get(road.name) }
 

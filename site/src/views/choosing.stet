@@ -7,7 +7,7 @@ import ../records
 import ../rules/market { bell_seconds, pounds }
 import ../rules/road { Road }
 import ./canvas { Canvas }
-import ./legend { SurfaceLegend }
+import ./legend { RosetteLegend, SurfaceLegend }
 
 pub view Choosing() {
   <section class="panel choosing">
@@ -20,6 +20,7 @@ pub view Choosing() {
     <h2>"How rough a road do you dare?"</h2>
     for road in Road.all { <RoadChoice road={road}/> }
     <SurfaceLegend/>
+    if not records.rosettes_won.is_empty() { <RosetteLegend rosettes={records.rosettes_won}/> }
   </section>
 }
 
