@@ -1,4 +1,4 @@
-import test_tabs { BrowserTab, css }
+import test_tabs { BrowserTab, css, wait }
 import ../playing { color_in, hold_to_market, start_ride, text_of }
 import ../rules/bicycle { Controls }
 import ../rules/ride { Ride }
@@ -71,6 +71,22 @@ test "a gentle ride's trace stays under the limit's line" with test_tabs {
   column_top = 178.0 - 1.5 * F64(hardest)
   expect [178.0 - 1.5 * 30.0, column_top - 2.0, column_top + 1.0].map(y => color_at(tab, meter, y))
     == ["#b7382d", "#000000", "#8fb982"]
+}
+
+test "each jolt over the limit shows red, even with fewer pixels than meters" with test_tabs {
+  set_time_limit(180s)
+  ride = ride_to_market(:lane, _ => Controls { is_pedaling: true, lean: :forward })
+  tab = start_ride()
+  hold_to_market(tab, ["space", "right"])
+  tab.resize(280, 600)
+  wait(250ms)
+  width = tab.bounding_box(css(".trace")).width
+  expect width < 270.0
+  for meter, sample in ride.trace.samples {
+    if sample.hardest_jolt <= 30 { continue }
+    pixel = (width * F64(meter) / 270.0).round() + 0.5
+    expect color_in(tab, ".trace", pixel / width, 177.0 / F64(chart_height)) == "#b8382e"
+  }
 }
 
 expect describe_breaks(Trace()) == "No jolt passed the limit."
