@@ -1,4 +1,4 @@
-import test_tabs { BrowserTab, css, wait }
+import test_tabs { BrowserTab, TestColor, css, wait }
 import ../playing { color_in, hold_to_market, start_ride, text_of }
 import ../rules/bicycle { Controls }
 import ../rules/ride { Ride }
@@ -78,14 +78,17 @@ test "each jolt over the limit shows red, even with fewer pixels than meters" wi
   ride = ride_to_market(:lane, _ => Controls { is_pedaling: true, lean: :forward })
   tab = start_ride()
   hold_to_market(tab, ["space", "right"])
-  tab.resize(280, 600)
-  wait(250ms)
-  width = tab.bounding_box(css(".trace")).width
-  expect width < 270.0
-  for meter, sample in ride.trace.samples {
-    if sample.hardest_jolt <= 30 { continue }
-    pixel = (width * F64(meter) / 270.0).round() + 0.5
-    expect color_in(tab, ".trace", pixel / width, 177.0 / F64(chart_height)) == "#b8382e"
+
+  // These give a meter from half a pixel to three and a half.
+  for screen_width in [175, 240, 280, 305, 320, 390, 1000] {
+    tab.resize(screen_width, 600)
+    wait(250ms)
+    width = tab.bounding_box(css(".trace")).width
+    for meter, sample in ride.trace.samples {
+      if sample.hardest_jolt <= 30 { continue }
+      x = (width * F64(meter) / 270.0).round() + 0.5
+      expect tab.color_at(css(".trace"), x, 177.0) == TestColor { r: 184, g: 56, b: 46, a: 255 }
+    }
   }
 }
 
