@@ -44,10 +44,12 @@ fn x_of(pen: Pen, trace: Trace, meter: Int) -> F64 {
   (pen.width * F64(meter) / F64(trace.samples.size)).round()
 }
 
-// A column is a whole number of pixels tall, so that the least movement still shows.
+// A column is a whole number of pixels tall, and at least one wide, so that the least movement
+// still shows.
 fn draw_column(pen: Pen, trace: Trace, meter: Int, top: F64, base: F64, color: Str) {
   left = x_of(pen, trace, meter)
-  pen.box(left, top.floor(), x_of(pen, trace, meter + 1) - left, base - top.floor(), color)
+  width = max(x_of(pen, trace, meter + 1) - left, 1.0)
+  pen.box(left, top.floor(), width, base - top.floor(), color)
 }
 
 fn draw_slosh(pen: Pen, trace: Trace) {
@@ -62,9 +64,12 @@ fn draw_slosh(pen: Pen, trace: Trace) {
 
 fn draw_jolts(pen: Pen, trace: Trace) {
   hardest = max(trace.samples.map(sample => sample.hardest_jolt).max() else 0, jolt_limit + 10)
-  for meter, sample in trace.samples {
-    color = if sample.hardest_jolt > jolt_limit { red } else { "#8fb982" }
-    draw_column(pen, trace, meter, y_of(sample.hardest_jolt, hardest), jolt_base, color)
+
+  // Meters share a pixel on a narrow screen, so the harder jolts are drawn last.
+  jolts = List.filled_by(trace.samples.size, meter => (trace.samples[meter].hardest_jolt, meter))
+  for (jolt, meter) in jolts.sorted() {
+    color = if jolt > jolt_limit { red } else { "#8fb982" }
+    draw_column(pen, trace, meter, y_of(jolt, hardest), jolt_base, color)
   }
 
   limit_y = y_of(jolt_limit, hardest)
