@@ -6,9 +6,8 @@ import ./rules/road { Road }
 
 live saved = storage.slot("bests", Map<Text, Best>())
 
-pub live rosettes_won = Rosette.all.filter(rosette => {
-  @saved.value.any((_, best) => best.rosettes.has(rosette))
-})
+pub live rosettes_won =
+  Rosette.all.filter(rosette => { @saved.value.any((_, best) => best.rosettes.has(rosette)) })
 
 pub fn best_on(road: Road) -> Best? { @saved.value.get(road.name) }
 

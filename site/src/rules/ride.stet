@@ -39,6 +39,10 @@ pub type Ride {
   claim every method { @eggs.whole == old @eggs.whole or @basket.jolt > jolt_limit }
   claim every method { is_true_jolt(old @basket, @basket) }
   claim every method { 0 <= old @eggs.whole - @eggs.whole <= 1 }
+  // The needle hides no jolt, and rises only to one that happened.
+  claim every method {
+    @basket.jolt <= @basket.needle <= max(old @basket.needle, @basket.jolt)
+  }
   // Nobody loses an egg while the gauge says that all is well.
   claim every method {
     if @basket.needle <= jolt_limit { @eggs.whole == old @eggs.whole }
@@ -46,6 +50,7 @@ pub type Ride {
   // The gauge goes on warning long enough to be seen: for half a second after a break, which is
   // until a quarter of a second of the sparing is left.
   claim if @eggs.settling_ticks > ticks_per_second / 4 { @basket.needle > jolt_limit }
+  // The two countdowns keep step, which carries that from one tick to the next.
   claim @eggs.settling_ticks <= @basket.warning_ticks + ticks_per_second / 4
   // However the lump knocks her about, she's on one of the road's three tracks.
   claim -0.5 < @bicycle.across < 2.5
