@@ -152,3 +152,20 @@ test "the lump doesn't knock her off the road as she sprints along its edge" {
     expect ride.bicycle.across < 2.5
   }
 }
+
+test "steering on and off a root at a standstill churns nothing" {
+  var ride = Ride(:wood)
+  for _ in 0..4 * ticks_per_second { ride.tick(Controls { is_pedaling: true }) }
+  while ride.bicycle.speed > 0.0 { ride.tick(Controls {}) }
+  expect ride.bicycle.distance.is_near(14.3, 0.1)
+
+  // She taps ↑ and ↓ in turn, four times a second.
+  var untapped = copy ride
+  for tick in 0..100 * ticks_per_second {
+    ride.tick(Controls { track: tick / (ticks_per_second / 4) % 2 })
+    untapped.tick(Controls {})
+  }
+
+  expect ride.jar.cream.stage == :runny and ride.jar.cream.churning == untapped.jar.cream.churning
+  expect ride.bicycle.across == 1.0 and ride.eggs.whole == 6
+}
