@@ -5,7 +5,7 @@ import ./bicycle { Bicycle, Controls }
 import ./cream { Stage }
 import ./eggs { Eggs, jolt_limit }
 import ./jar { Jar, micrometers_between }
-import ./road { Road }
+import ./road { Road, Track }
 import ./ticks { ticks_per_second }
 import ./trace { Sample, Trace }
 import ./vector { Vector }
@@ -75,6 +75,12 @@ pub spec fn Ride.is_unshaken(self) -> Bool {
   @bicycle.is_level() and @jar.is_still() and @basket.is_still()
 }
 
+// The last term allows for rounding. A tick at a crawl covers far less than a meter.
+spec fn is_gentle_steering(before: Bicycle, after: Bicycle) -> Bool {
+  rolled = after.distance - before.distance
+  if 0.0 <= rolled <= 1.0 { 0.25 * (after.across - before.across).abs() <= rolled + 1e-12 } else { true }
+}
+
 pub fn Ride.tick(edit self, controls: Controls) {
   // All of the load's movement counts, up to the end of the cream's stage.
   claim @jar.cream.churning == min(
@@ -96,6 +102,9 @@ pub fn Ride.tick(edit self, controls: Controls) {
   claim if old @is_unshaken() and @is_on_smooth_ground() {
     @is_unshaken() and @bicycle.is_gliding() and @basket.jolt == 0
   }
+
+  // Below 1 m/s, each track that she crosses takes at least a quarter of a meter of road.
+  claim if old @bicycle.speed < 1.0 { is_gentle_steering(old @bicycle, @bicycle) }
 
   // A jolt over 3.0 G does break an egg, unless they're being spared after a break.
   claim (@eggs.whole < old @eggs.whole)
@@ -158,5 +167,16 @@ pub proof fn smooth_speed_earns_nothing(one: Ride, other: Ride, hers: Controls, 
     if next.is_on_smooth_ground() and other_next.is_on_smooth_ground() {
       are_shaken_alike(next, other_next)
     }
+  }
+}
+
+// In a tick in which she covers no road, the track that she has picked makes no difference to the
+// jar, the basket or anything else.
+pub proof fn steering_at_a_standstill_does_nothing(ride: Ride, controls: Controls, track: Track) {
+  require ride.bicycle.speed < 1.0
+
+  spec steered = Controls { ..controls, track }
+  claim if ride.after_tick(controls) returns next and ride.after_tick(steered) returns other_next {
+    if next.bicycle.distance == ride.bicycle.distance { identical(next, other_next) }
   }
 }
