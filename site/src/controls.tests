@@ -1,12 +1,7 @@
 import test_tabs { BrowserTab, css, wait }
-import ./playing { color_in, start_ride, text_of }
+import ./playing { row_of_marker, start_ride, text_of }
 
 with test_tabs
-
-// The row of the map, counting from the top, that has the marker of a rider who hasn't set off.
-fn row_of_marker(tab: BrowserTab) -> Int? {
-  [0.17, 0.5, 0.83].find_where(down => color_in(tab, ".route", 0.002, down) == "#b8382e")
-}
 
 test "each key holds the pad that it stands for, and so does a finger" {
   set_time_limit(120s)
@@ -31,6 +26,7 @@ test "W and ↑ steer up the screen, and S and ↓ steer down it, as far as the 
   (up, down) = each(("w", "s"), ("up", "down"))
   tab = start_ride()
   tab.resize(600, 400)
+  tab.key_down("space")
   for (key, row) in [(up, 0), (up, 0), (down, 1), (down, 2), (down, 2), (up, 1)] {
     tab.press(key)
     wait(750ms)
@@ -47,6 +43,7 @@ test "a key that's held through a pause steers only once" {
   tab.click("Pause")
   tab.click("Ride on")
   tab.key_repeat(key)
+  tab.key_down("space")
   wait(1s)
   expect row_of_marker(tab) == 1
 }
@@ -54,6 +51,7 @@ test "a key that's held through a pause steers only once" {
 test "the browser's own shortcuts don't steer" {
   tab = start_ride()
   for shortcut in ["ctrl+s", "meta+s", "alt+down"] { tab.press(shortcut) }
+  tab.key_down("space")
   wait(750ms)
   expect row_of_marker(tab) == 1
 }

@@ -19,6 +19,13 @@ pub fn color_in(tab: BrowserTab, selector: Str, across: F64, down: F64) -> Text 
   "#{color.r.hex(2)}{color.g.hex(2)}{color.b.hex(2)}"
 }
 
+// The row of the map that has her marker, counting from the top, on a road of this length.
+pub fn row_of_marker(tab: BrowserTab, length: F64 = 270.0) -> Int? {
+  to_go = text_of(tab, ".meters").words().list()[0].to_float() else panic("no distance is shown")
+  across = 1.002 - to_go / length
+  [0.17, 0.5, 0.83].find_where(down => color_in(tab, ".route", across, down) == "#b8382e")
+}
+
 // Holds these keys all the way. The window is small meanwhile, since that's quicker to draw.
 pub fn hold_to_market(tab: BrowserTab, keys: [Str]) {
   tab.resize(400, 300)

@@ -51,12 +51,42 @@ pub data Bicycle {
   front: End = End {},
 }
 
+// Below this speed she crosses at most so many tracks in a meter of road. That's about as sharp as
+// steering for the next track is at this speed, so she feels no change as she passes it.
+const crawling_speed = 1.0
+const tracks_per_meter = 3.5
+
+// She crosses no more than a track in a quarter of a meter. Rounding can only be bounded for
+// bounded numbers, so this stops at a meter of road in a tick, and at a swerve of a million.
+pub spec fn is_gentle_steering(before: Bicycle, after: Bicycle) -> Bool {
+  rolled = after.distance - before.distance
+  if 0.0 <= rolled <= 1.0 and before.swerve.abs() <= 1e6 {
+    0.25 * (after.across - before.across).abs() <= rolled + 1e-12
+  } else {
+    true
+  }
+}
+
 pub fn Bicycle.roll(edit self, road: Road, controls: Controls) {
   claim if old @is_level() and @is_on_smooth_ground(road) { @is_level() }
+  claim if old @speed < 1.0 and far_verge <= old @across <= near_verge {
+    is_gentle_steering(old self, self)
+  }
 
   @lean += (controls.lean.amount - @lean) * 9.0 * tick_seconds
-  @steer_for(controls.track)
-  @drive(road, controls.is_pedaling)
+  if @speed >= crawling_speed {
+    @steer_for(controls.track)
+    @drive(road, controls.is_pedaling)
+  } else {
+    // She rolls first, since she can steer only as far as the road that she covers allows.
+    start = @distance
+    @drive(road, controls.is_pedaling)
+    if @distance == start {
+      @swerve = 0.0
+    } else {
+      @steer_within(@distance - start, controls.track)
+    }
+  }
 
   // The end that carries the rider slams into the bumps, and the other floats over them.
   @rear.roll_onto(road.bump_height(@across, @distance), 1100.0 * (-0.5 * @lean).exp())
@@ -67,13 +97,28 @@ pub fn Bicycle.roll(edit self, road: Road, controls: Controls) {
 const far_verge = -0.49
 const near_verge = F64(track_count - 1) + 0.49
 
-fn Bicycle.steer_for(edit self, track: Track) {
+fn Bicycle.steer_for(edit self, track: Track, fastest: F64 = F64.infinity()) {
+  claim if far_verge <= old @across <= near_verge and old @swerve.abs() <= 1e6 {
+    if 0.0 <= fastest <= 1e3 {
+      (@across - old @across).abs() <= fastest * tick_seconds + 1e-13
+    }
+  }
+
   @swerve += (60.0 * (F64(track) - @across) - 13.0 * @swerve) * tick_seconds
+  @swerve = @swerve.clamp(-fastest, fastest)
   @across += @swerve * tick_seconds
   if far_verge <= @across <= near_verge { return }
 
   @across = if @across < far_verge { far_verge } else { near_verge }
   @swerve = 0.0
+}
+
+fn Bicycle.steer_within(edit self, meters: F64, track: Track) {
+  claim if far_verge <= old @across <= near_verge and old @swerve.abs() <= 1e6 {
+    if 0.0 <= meters <= 1.0 { 0.25 * (@across - old @across).abs() <= meters + 1e-12 }
+  }
+
+  @steer_for(track, fastest: tracks_per_meter * meters / tick_seconds)
 }
 
 // She can stand on the pedals when she leans forward, and barely reach them when she leans back.

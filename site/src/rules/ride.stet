@@ -1,7 +1,7 @@
 // One ride from the dairy to the market. This ties the bicycle to its load, and states the game's
 // rules.
 import ./basket { Basket, is_true_jolt }
-import ./bicycle { Bicycle, Controls }
+import ./bicycle { Bicycle, Controls, is_gentle_steering }
 import ./cream { Stage }
 import ./eggs { Eggs, jolt_limit }
 import ./jar { Jar, micrometers_between }
@@ -52,8 +52,8 @@ pub type Ride {
   claim if @eggs.settling_ticks > ticks_per_second / 4 { @basket.needle > jolt_limit }
   // The two countdowns keep step, which carries that from one tick to the next.
   claim @eggs.settling_ticks <= @basket.warning_ticks + ticks_per_second / 4
-  // However the lump knocks her about, she's on one of the road's three tracks.
-  claim -0.5 < @bicycle.across < 2.5
+  // However the lump knocks her about, she's between the verges, on one of the three tracks.
+  claim -0.49 <= @bicycle.across <= 2.49
 
 pub fn Ride.new(road: Road) -> Ride {
   claim result.is_unshaken() and result.jar.cream.churning == 0 and result.eggs.whole == 6
@@ -73,12 +73,6 @@ pub fn Ride.is_on_smooth_ground(self) -> Bool { @bicycle.is_on_smooth_ground(@ro
 
 pub spec fn Ride.is_unshaken(self) -> Bool {
   @bicycle.is_level() and @jar.is_still() and @basket.is_still()
-}
-
-// The last term allows for rounding. A tick at a crawl covers far less than a meter.
-spec fn is_gentle_steering(before: Bicycle, after: Bicycle) -> Bool {
-  rolled = after.distance - before.distance
-  if 0.0 <= rolled <= 1.0 { 0.25 * (after.across - before.across).abs() <= rolled + 1e-12 } else { true }
 }
 
 pub fn Ride.tick(edit self, controls: Controls) {

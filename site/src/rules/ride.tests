@@ -36,6 +36,9 @@ test "steering onto a smooth track doesn't catch the bumps of the one beyond it"
 test "weaving between two smooth tracks shakes nothing, on any stretch of any road" {
   road = each(Road.lane, Road.boardwalk, Road.wood)
   ticks_per_turn = each(10, 60, 170)
+
+  // She steers at full strength only at the second pace.
+  pace = each(0.6, 1.1)
   var stretches = 0
   for far in 0..2 {
     for index, patch in road.patches(far) {
@@ -45,7 +48,7 @@ test "weaving between two smooth tracks shakes nothing, on any stretch of any ro
       while ride.bicycle.distance + wheelbase < start + patch_length - 0.1 {
         // She sets out from the middle track, and crawls so as to have time to come back.
         track = if ride.ticks / ticks_per_turn % 2 == 0 { 2 * far } else { 1 }
-        ride.tick(Controls { is_pedaling: ride.bicycle.speed < 0.6, track })
+        ride.tick(Controls { is_pedaling: ride.bicycle.speed < pace, track })
       }
 
       expect ride.jar.is_still() and ride.jar.cream.churning == 0
@@ -168,4 +171,20 @@ test "steering on and off a root at a standstill churns nothing" {
 
   expect ride.jar.cream.stage == :runny and ride.jar.cream.churning == untapped.jar.cream.churning
   expect ride.bicycle.across == 1.0 and ride.eggs.whole == 6
+}
+
+test "cream that's churned on one spot has all its stages in the trace" {
+  var ride = Ride(:wood)
+  while ride.bicycle.distance < 12.5 {
+    ride.tick(Controls { is_pedaling: ride.bicycle.speed < 0.6 })
+  }
+
+  // She stops, and somebody bounces the rack for her.
+  while ride.jar.cream.stage != :butter {
+    expect ride.seconds() < 300
+    if ride.ticks % 60 == 0 { ride.bicycle.rear.climb += 1.0 }
+    ride.tick(Controls {})
+  }
+
+  expect Stage.all.filter_map(stage => ride.trace.meter_reaching(stage)) == [0, 12, 12, 12]
 }

@@ -1,5 +1,4 @@
 import ./bicycle { Controls }
-import ./ride { Ride }
 import ./riders { ride_to_market }
 
 test "a meter adds up its slosh, and keeps its hardest jolt and its last stage" {
@@ -30,20 +29,4 @@ test "a ride's trace accounts for every meter, every egg and all of the churning
 
   // Part of one tick's movement is dropped at the end of each stage.
   expect 0 <= samples.sum(sample => sample.slosh) - ride.jar.cream.churning < 20_000
-}
-
-test "cream that's churned on one spot has all its stages in the trace" {
-  var ride = Ride(:wood)
-
-  // She stops beside the first root, and steers on and off it.
-  while ride.bicycle.distance < 12.5 {
-    ride.tick(Controls { is_pedaling: ride.bicycle.speed < 0.6 })
-  }
-
-  while ride.jar.cream.stage != :butter {
-    expect ride.seconds() < 300
-    ride.tick(Controls { track: ride.ticks / 60 % 2 })
-  }
-
-  expect Stage.all.filter_map(stage => ride.trace.meter_reaching(stage)) == [0, 12, 12, 12]
 }

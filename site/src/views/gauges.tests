@@ -1,5 +1,5 @@
 import test_tabs { BrowserTab, becomes_true, css, role, wait }
-import ../playing { color_in, start_ride, text_of }
+import ../playing { color_in, row_of_marker, start_ride, text_of }
 import ../rules/bicycle { Controls }
 import ../rules/ride { Ride }
 
@@ -159,10 +159,11 @@ test "the map shows each track's patches, and a key that repeats steers just onc
   expect color_in(tab, ".route", 25.5 / 90.0, 0.83) == "#5c3a24"
 
   for _ in 0..3 { tab.press("down") }
+  tab.key_down("space")
   wait(1s)
-  expect color_in(tab, ".route", 0.002, 0.83) == "#b8382e"
+  expect row_of_marker(tab) == 2
   tab.key_down("up")
   tab.key_repeat("up")
   wait(1s)
-  expect color_in(tab, ".route", 0.002, 0.5) == "#b8382e"
+  expect row_of_marker(tab) == 1
 }

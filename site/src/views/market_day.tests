@@ -1,5 +1,5 @@
 import test_tabs { css, wait }
-import ../playing { color_in, hold_to_market, start_ride, text_of }
+import ../playing { color_in, hold_to_market, row_of_marker, start_ride, text_of }
 
 test "butter and a broken egg are on both the receipt and the counter" with test_tabs {
   set_time_limit(120s)
@@ -34,7 +34,12 @@ test "a reckless sprint delivers no butter, and the next ride starts afresh" wit
   expect text_of(tab, "h2, .progress span")
     == "Runny cream | 6 eggs | 180 m to market | Bell in 60 s"
   expect tab.count(css(".held")) == 0
-  expect color_in(tab, ".route", 0.002, 0.5) == "#b8382e"
+  expect row_of_marker(tab, length: 180.0) == 1
+
+  // The track that she had picked is forgotten too.
+  tab.key_down("space")
+  wait(1s)
+  expect row_of_marker(tab, length: 180.0) == 1
 }
 
 test "a cautious ride misses the bell, and can go back for another road" with test_tabs {
