@@ -23,7 +23,7 @@ view Page() {
     <Canvas
       class="scene"
       aria-label="A rider on {game.ride.road.title}, with a jar behind her and eggs in front"
-      on.paint={scene.draw(value.pen, game.ride, game.shouts, value.seconds)}
+      on.paint={scene.draw(value.pen, game.ride, game.marked_track, game.shouts, value.seconds)}
     />
     match game.phase {
       :choosing => <Choosing/>

@@ -1,5 +1,5 @@
 import test_tabs { BrowserTab, css, wait }
-import ./playing { row_of_marker, start_ride, text_of }
+import ./playing { color_in, row_of_marker, start_ride, text_of }
 
 with test_tabs
 
@@ -32,6 +32,55 @@ test "W and ↑ steer up the screen, and S and ↓ steer down it, as far as the 
     wait(750ms)
     expect row_of_marker(tab) == row
   }
+}
+
+// The tracks that have an arrowhead just ahead of her, in a window of the usual size.
+fn marked_tracks(tab: BrowserTab) -> List<Int> {
+  [0, 1, 2].filter(track => color_in(tab, ".scene", 0.38, [0.634, 0.7, 0.766][track]) == "#b8382e")
+}
+
+test "a track that's picked at the start is marked, and she makes for it once she rolls" {
+  tab = start_ride()
+  expect marked_tracks(tab) == []
+  tab.press("up")
+  wait(2s)
+  expect row_of_marker(tab) == 1 and marked_tracks(tab) == [0]
+  expect text_of(tab, ".progress span") == "270 m to market | Bell in 60 s"
+
+  tab.key_down("space")
+  wait(250ms)
+  expect marked_tracks(tab) == []
+  wait(1750ms)
+  expect text_of(tab, ".meters") == "266 m to market"
+  expect row_of_marker(tab) == 0 and marked_tracks(tab) == []
+}
+
+test "wherever she stops, the mark follows the keys, unless she's on that track already" {
+  set_time_limit(120s)
+  tab = start_ride(road: "Oak Hollow")
+  tab.press("up")
+  tab.key_down("space")
+  wait(2s)
+  tab.key_up("space")
+  wait(4s)
+  expect marked_tracks(tab) == []
+  for (key, marked) in [("down", 1), ("down", 2), ("up", 1), ("up", 0)] {
+    tab.press(key)
+    wait(250ms)
+    expect marked_tracks(tab) == [1, 2].filter(track => track == marked)
+    expect row_of_marker(tab, length: 180.0) == 0
+  }
+}
+
+test "the mark lasts through a pause, and is left behind with its ride" {
+  tab = start_ride()
+  tab.press("down")
+  tab.press("p")
+  wait(250ms)
+  expect marked_tracks(tab) == [2]
+  tab.click(each("Start again", "Choose a road"))
+  wait(250ms)
+  expect marked_tracks(tab) == []
 }
 
 test "a key that's held through a pause steers only once" {

@@ -8,7 +8,7 @@ import ./rules/ride { Ride }
 import ./rules/ticks { tick_seconds }
 import ./sounds
 import ./speaker { Speaker }
-import ./rules/road { Road }
+import ./rules/road { Road, Track }
 
 // After a stall that's longer than this, the ride loses time rather than leaping ahead.
 const longest_frame_seconds = 0.25
@@ -18,6 +18,12 @@ pub type Phase = choosing | riding | paused | at_market
 pub var phase = Phase.choosing
 pub var ride = Ride(:lane)
 pub var shouts = Exclamations()
+
+// She can't steer until she rolls, so meanwhile the road shows which track she has picked.
+pub live marked_track: Track? = {
+  track = controls.current.track
+  if @phase is :riding | :paused and @ride.bicycle.is_standing_off(track) { track } else { none }
+}
 
 // Puts a fresh jar and basket at the start of a road.
 pub fn look_down(road: Road) {

@@ -28,6 +28,17 @@ pub fn draw(pen: Pen, camera: Camera, road: Road) {
   draw_flowers(pen, camera, road)
 }
 
+// An arrowhead on a track. It's far enough ahead of a bicycle at `distance` that she never hides
+// it.
+pub fn draw_mark(pen: Pen, road: Road, track: Track, distance: F64) {
+  ahead = distance + 2.0
+  arrowhead = "M-14-13L22 0L-22 13L-10 0z"
+  pen.place(Placing { x: ahead * 100.0, y: ground_y(road, ahead, F64(track)) }, () => {
+    pen.stroke(arrowhead, "#fffaf0", 7.0)
+    pen.fill(arrowhead, "#b8382e")
+  })
+}
+
 fn line_along(camera: Camera, road: Road, across: F64) -> Text {
   curve(camera.left, camera.right, 24, x => ground_y(road, x / 100.0, across))
 }

@@ -1,6 +1,6 @@
 // The whole picture of a ride, from the back to the front.
 import ../rules/ride { Ride }
-import ../rules/road { Road }
+import ../rules/road { Road, Track }
 import ./buildings
 import ./camera { Camera, following, ground_y }
 import ./cyclist
@@ -11,12 +11,16 @@ import ./roadway
 import ./stall
 
 // `seconds` moves the things that have nothing to do with the ride, such as the mill's sails.
-pub fn draw(pen: Pen, ride: Ride, shouts: Exclamations, seconds: F64) {
+pub fn draw(pen: Pen, ride: Ride, marked: Track?, shouts: Exclamations, seconds: F64) {
   camera = following(pen, ride.road, ride.bicycle.distance)
   landscape.draw(pen, camera, ride.road, seconds)
   camera.shoot(pen, () => {
     roadway.draw(pen, camera, ride.road)
     draw_ends_of_road(pen, camera, ride.road, seconds)
+    if marked is some(track) {
+      roadway.draw_mark(pen, ride.road, track, ride.bicycle.distance)
+    }
+
     cyclist.draw(pen, ride)
     (distance, across) = (ride.bicycle.distance, ride.bicycle.across)
     rear_wheel = Placing { x: distance * 100.0, y: ground_y(ride.road, distance, across) }

@@ -1,5 +1,5 @@
 // How the bicycle moves over the road, in meters and seconds.
-import ./road { Road, Track, track_count }
+import ./road { Road, Track, track_count, track_margin }
 import ./surface { Surface }
 import ./ticks { tick_seconds }
 import ./vector { Vector }
@@ -135,6 +135,11 @@ fn Bicycle.drive(edit self, road: Road, is_pedaling: Bool) {
 fn stopping_speed(meters_left: F64) -> F64 { 0.5 + (8.0 * max(meters_left, 0.0)).sqrt() }
 
 pub fn Bicycle.nearest_track(self) -> Track { @across.round().to_int_clamped(0, track_count - 1) }
+
+// Between two tracks, she's off both.
+pub fn Bicycle.is_standing_off(self, track: Track) -> Bool {
+  @speed == 0.0 and (@across - F64(track)).abs() > track_margin
+}
 
 pub fn Bicycle.surface_on(self, road: Road) -> Surface { road.surface(@nearest_track(), @distance) }
 

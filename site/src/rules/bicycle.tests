@@ -56,3 +56,8 @@ test "from 1 m/s up, steering and the lump's knocks are at full strength" {
   expect (ride.ticks, ride.jar.cream.butter_grams(), ride.eggs.whole) == (20_065, 250, 4)
   expect total_across.is_near(20_048.910_937, 1e-6)
 }
+
+test "if she stops between two tracks, she's standing off both" {
+  expect [0, 1, 2].all(track => Bicycle { across: 0.8 }.is_standing_off(track))
+  expect not Bicycle { across: 0.99 }.is_standing_off(1)
+}

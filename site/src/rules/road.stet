@@ -56,7 +56,7 @@ pub fn Road.surface(self, track: Track, distance: F64) -> Surface {
 
 // A wheel that's this near a track's middle feels no other track. Steering overshoots by less, so
 // it doesn't bring her the bumps of the track beyond.
-const track_margin = 0.05
+pub const track_margin = 0.05
 
 // Whether a wheel is on a smooth track, or between two of them. A track takes in the steering's
 // overshoot on either side.
