@@ -1,6 +1,8 @@
 import test_tabs { becomes_true, css, wait }
 import ../playing { start_ride, text_of }
+import ../rules/bicycle { Controls }
 import ../rules/riders { skillful }
+import ../rules/road { Road }
 
 const lean_back = "Too hard! Lean back ← over big bumps to spare the eggs."
 const steer_around = "Too hard, even leaning back! Steer ↑ ↓ around the biggest bumps."
@@ -50,4 +52,51 @@ test "a rider who was upright is told to lean back, even once she has" with test
   tab.key_down("left")
   wait(500ms)
   expect text_of(tab, ".coach") == lean_back
+}
+
+// Checks the advice in the ten meters after each break, and returns how she leaned at each.
+fn ride_with_coach(road: Road, choose: fn(Int) -> Controls) -> List<F64> {
+  var ride = Ride(road), leans = List<F64>(), broke_at = 0.0
+  while not ride.has_arrived() {
+    eggs = ride.eggs.whole
+    ride.tick(Controls { ..choose(ride.ticks), is_pedaling: true })
+    if ride.eggs.whole < eggs {
+      leans.push(ride.bicycle.lean)
+      broke_at = ride.bicycle.distance
+    }
+
+    lean = leans.last() else continue
+    if ride.bicycle.distance > broke_at + 10.0 { continue }
+    if ride.eggs.whole == 0 {
+      expect advice_for(ride).starts_with("That was the last egg.")
+    } else {
+      expect advice_for(ride) == (if lean < -0.5 { steer_around } else { lean_back })
+    }
+  }
+
+  leans
+}
+
+test "however she rides, the advice fits her lean as the latest egg broke" (
+  road: Road,
+  moves: List<Controls>,
+) {
+  _ = ride_with_coach(road, tick => moves.get(tick / 40 % (moves.size + 1)) else Controls {})
+}
+
+test "the advice changes halfway into leaning back" {
+  // Leaning back in every other tick keeps her just one side of halfway or the other.
+  leans = [0, 1].flat_map(beat => ride_with_coach(:lane, tick => {
+    Controls { lean: if tick % 2 == beat { :back } else { :upright }, track: 2 }
+  }))
+
+  expect leans.any(lean => -0.52 < lean < -0.5) and leans.any(lean => -0.5 < lean < -0.48)
+}
+
+test "the last egg has its own line, even if she was leaning back" {
+  leans = ride_with_coach(:boardwalk, tick => {
+    Controls { lean: if tick < 1700 { :forward } else { :back }, track: 0 }
+  })
+
+  expect leans.size == 6 and leans[5] < -0.5
 }
