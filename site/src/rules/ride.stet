@@ -18,6 +18,8 @@ pub type Ride {
   pub readonly jar: Jar = Jar(),
   pub readonly basket: Basket = Basket {},
   pub readonly eggs: Eggs = Eggs(),
+  // This is how she was leaning when the latest egg broke.
+  pub readonly lean_at_break: F64 = 0.0,
   pub readonly trace: Trace = Trace(),
   // This is how the lump struck the glass in the latest tick.
   pub readonly knock: Vector = Vector {},
@@ -112,6 +114,12 @@ pub fn Ride.tick(edit self, controls: Controls) {
       max(old @eggs.settling_ticks - 1, 0)
     }
 
+  // How she leans after a break doesn't change what's remembered of it.
+  claim identical(
+    @lean_at_break,
+    if @eggs.whole < old @eggs.whole { @bicycle.lean } else { old @lean_at_break },
+  )
+
   // The trace tells of just the stages that the cream has reached.
   claim every stage: Stage {
     (@trace.meter_reaching(stage) is not none) == (Int(stage) <= Int(@jar.cream.stage))
@@ -127,6 +135,7 @@ pub fn Ride.tick(edit self, controls: Controls) {
   @bicycle.take_knock(@knock)
   @basket.follow(@bicycle.front)
   @eggs.feel(@basket.jolt)
+  if @eggs.whole < eggs_before { @lean_at_break = @bicycle.lean }
 
   @trace.note(meter, Sample {
     surface,

@@ -6,6 +6,9 @@ import ../rules/ride { Ride }
 // Advice about a broken egg stays up for this many meters.
 const meters_of_regret = 15
 
+// A lean goes from 0 when she's upright to -1 when she's right back.
+const halfway_back = -0.5
+
 pub view Coach() {
   <p class="coach" role="status">{advice_for(game.ride)}</p>
 }
@@ -18,6 +21,10 @@ fn advice_for(ride: Ride) -> Text {
 
   if has_just_broken_egg(ride) {
     if ride.eggs.whole == 0 { return "That was the last egg. Now there’s nothing to lose." }
+    if ride.lean_at_break < halfway_back {
+      return "Too hard, even leaning back! Steer ↑ ↓ around the biggest bumps."
+    }
+
     return "Too hard! Lean back ← over big bumps to spare the eggs."
   }
 
