@@ -12,6 +12,12 @@ pub fn start_ride(road: Str = "Dairy Lane") -> BrowserTab {
 
 pub fn text_of(tab: BrowserTab, selector: Str) -> Text { tab.texts(css(selector)).join(" | ") }
 
+// What a screen reader says of a control after its name.
+pub fn description_of(tab: BrowserTab, target: Str) -> Text {
+  ids = tab.attribute(target, "aria-describedby") else return ""
+  ids.words().list().flat_map(id => tab.texts(css("#{id}"))).join(" ")
+}
+
 // The color of a canvas, at fractions of the way across and down it.
 pub fn color_in(tab: BrowserTab, selector: Str, across: F64, down: F64) -> Text {
   box = tab.bounding_box(css(selector))

@@ -1,6 +1,6 @@
 import json
 import test_tabs { css, open_tab, wait }
-import ../playing { color_in, text_of }
+import ../playing { color_in, description_of, hold_to_market, start_ride, text_of }
 import ../rules/best { Best }
 import ../rules/market { Rosette }
 import ../rules/surface { Surface }
@@ -57,4 +57,15 @@ test "the legend names just the rosettes that are shown, on any road" {
       expect tab.texts(css("li"))[Surface.all.size..] == won.map(rosette => "{rosette.label}")
     }
   }
+}
+
+test "a screen reader is told of the record that a ride has just set" {
+  set_time_limit(120s)
+  tab = start_ride(road: "Mill Boardwalk")
+  hold_to_market(tab, ["space"])
+  tab.click("Choose a road")
+  expect description_of(tab, "Ride Mill Boardwalk")
+    == "Loose planks along the river · 225 m. Best £7.60. "
+      + "Rosettes: A full pat of butter, Butter before the bell."
+  expect description_of(tab, "Ride Dairy Lane") == "The long way, over kindly cobbles · 270 m."
 }
