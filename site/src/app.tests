@@ -1,5 +1,5 @@
-import test_tabs { TestColor, css, open_tab, wait }
-import ./playing { start_ride }
+import test_tabs { BrowserTab, TestColor, css, open_tab, wait }
+import ./playing { description_of, start_ride }
 
 with test_tabs
 
@@ -29,6 +29,26 @@ test "each track is drawn with the surface that the map gives it" {
   near = row.map(x => tab.color_at(css(".scene"), x, 612.0))
   expect middle.count(color => color.r - color.b > 100) > 5
   expect near.all(color => color.r - color.b < 10)
+}
+
+// `names` has to list all the buttons whose label takes the place of what's in them.
+fn expect_words_are_heard(tab: BrowserTab, names: [Str]) {
+  expect tab.count(css("button[aria-label]")) == names.size
+  for name in names {
+    heard = "{name} {description_of(tab, name)}"
+    for word in tab.texts(name).join(" ").words() { expect heard.contains(word) }
+  }
+}
+
+test "no road's label hides its words from a screen reader" {
+  tab = open_tab("/")
+  tab.store(:local, "bests", `{"wood": {"pence": 700, "rosettes": ["eggs"]}}`)
+  expect_words_are_heard(tab, ["Ride Dairy Lane", "Ride Mill Boardwalk", "Ride Oak Hollow"])
+}
+
+test "no label in a ride hides its button's words from a screen reader" {
+  pads = ["Lean back", "Steer up", "Steer down", "Lean forward", "Pedal"]
+  expect_words_are_heard(start_ride(), ["Turn the sound off", "Pause"] + pads)
 }
 
 test "clicking and typing at random breaks nothing" {

@@ -45,7 +45,7 @@ test "a rosette that has been won is named without a mouse" {
   expect tab.has_text(css(".choosing"), "Every egg whole")
 }
 
-test "the legend names just the rosettes that are shown, on any road" {
+test "the legend and a road's description name just the rosettes that are shown, on any road" {
   set_time_limit(120s)
   tab = open_tab("/")
   tab.set_frame_rate(4)
@@ -55,6 +55,12 @@ test "the legend names just the rosettes that are shown, on any road" {
       tab.store(:local, "bests", "\{\"{road.name}\": {json.encode(Best { rosettes: won })}}")
       expect tab.count(css("[title]")) == won.size
       expect tab.texts(css("li"))[Surface.all.size..] == won.map(rosette => "{rosette.label}")
+      for other in Road.all {
+        heard = description_of(tab, "Ride {other.title}")
+        expect heard.contains("Best £0.00") == (other == road)
+        expect Rosette.all.filter(rosette => heard.contains(rosette.label))
+          == won.filter(_ => other == road)
+      }
     }
   }
 }
