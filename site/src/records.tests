@@ -1,7 +1,11 @@
-import test_tabs { becomes_true, css, open_blank_tab }
+import test_tabs { BrowserTab, becomes_true, css, open_blank_tab }
 import ./playing { hold_to_market, start_ride, text_of }
 
 with test_tabs
+
+fn best_on_button(tab: BrowserTab, road: Str) -> Text {
+  text_of(tab, "[aria-label='Ride {road}'] .best")
+}
 
 test "a poorer ride keeps the best takings, and adds its rosette to those already won" {
   set_time_limit(120s)
@@ -12,7 +16,7 @@ test "a poorer ride keeps the best takings, and adds its rosette to those alread
 
   tab.reload()
   expect text_of(tab, ".best") == "Best £7.00"
-  expect tab.has_text("Ride Oak Hollow", "£7.00")
+  expect best_on_button(tab, "Oak Hollow") == "Best £7.00"
   expect tab.count(css(".best [title]")) == 2
   expect tab.count(css(".best [title='Every egg whole'], .best [title='Butter before the bell']"))
     == 2
@@ -29,8 +33,8 @@ test "two tabs that ride at once each keep their own road's record" {
   expect becomes_true(100s, () => tabs.all(tab => tab.count(css(".market")) == 1))
   tabs[0].reload()
   expect tabs[0].count(css(".best")) == 2
-  expect tabs[0].has_text("Ride Oak Hollow", "Best £4.98")
-  expect tabs[0].has_text("Ride Mill Boardwalk", "Best £7.60")
+  expect best_on_button(tabs[0], "Oak Hollow") == "Best £4.98"
+  expect best_on_button(tabs[0], "Mill Boardwalk") == "Best £7.60"
 }
 
 test "records that can't be read don't stop the game" {

@@ -4,6 +4,7 @@ import ../art/route
 import ../art/stall { rosette_color }
 import ../game
 import ../records
+import ../rules/best { Best }
 import ../rules/market { bell_seconds, pounds }
 import ../rules/road { Road }
 import ./canvas { Canvas }
@@ -28,6 +29,7 @@ view RoadChoice(road: Road) {
   <button
     class="plain road"
     aria-label="Ride {road.title}"
+    aria-describedby="about-{road.name}"
     on.pointerenter={game.look_down(road)}
     on.focus={game.look_down(road)}
     on.click={game.set_off(road)}
@@ -43,11 +45,24 @@ view RoadChoice(road: Road) {
         "Best {pounds(best.pence)}"
       </span>
     }
-    <span class="advice">"{road.advice} · {road.length().to_fixed(0)} m"</span>
+    <span class="advice">{advice_on(road)}</span>
+    <span class="sr-only" id="about-{road.name}">{describe(road, records.best_on(road))}</span>
     <Canvas
       class="map"
       aria-label="A map of {road.title}"
       on.paint={route.draw_map(value.pen, road)}
     />
   </button>
+}
+
+fn advice_on(road: Road) -> Text { "{road.advice} · {road.length().to_fixed(0)} m" }
+
+// The button's label hides what's in it from a screen reader, so this says it all again.
+fn describe(road: Road, record: Best?) -> Text {
+  var description = "{advice_on(road)}."
+  best = record else return description
+  description.add(" Best {pounds(best.pence)}.")
+  names = best.rosettes.map(rosette => rosette.label).join(", ")
+  if not names.is_empty() { description.add(" Rosettes: {names}.") }
+  description
 }

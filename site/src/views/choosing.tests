@@ -10,7 +10,7 @@ with test_tabs
 test "each road is as long as the first screen says" {
   (title, meters) = each(("Dairy Lane", 270), ("Mill Boardwalk", 225), ("Oak Hollow", 180))
   tab = open_tab("/")
-  expect tab.has_text("Ride {title}", "{meters} m")
+  expect tab.has_text(css("[aria-label='Ride {title}'] .advice"), "{meters} m")
   tab.click("Ride {title}")
   expect text_of(tab, ".meters") == "{meters} m to market"
 }
@@ -42,7 +42,7 @@ test "on a phone, the panel fits, and leaves the rider in sight" {
 test "a rosette that has been won is named without a mouse" {
   tab = open_tab("/")
   tab.store(:local, "bests", `{"wood": {"pence": 700, "rosettes": ["eggs"]}}`)
-  expect tab.has_text(css(".choosing"), "Every egg whole")
+  expect tab.has_text(css(".choosing li"), "Every egg whole")
 }
 
 test "the legend and a road's description name just the rosettes that are shown, on any road" {

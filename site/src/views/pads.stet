@@ -9,10 +9,13 @@ pub view Pads() {
     <Pad move={:steer_down}><Icon name={icons.arrow_down}/>"Steer"</Pad>
     <Pad move={:lean_forward}><Icon name={icons.arrow_right}/>"Lean forward"</Pad>
   </div>
-  <Pad move={:pedal}><strong>"Pedal"</strong><span class="keys-only">"hold Space"</span></Pad>
+  <Pad move={:pedal} aria-describedby="pedal-key">
+    <strong>"Pedal"</strong>
+    <span class="keys-only" id="pedal-key">"hold Space"</span>
+  </Pad>
 }
 
-view Pad(move: Move, children: view()) {
+view Pad(move: Move, children: view(), ...button) {
   // The empty handler makes the pad follow a pointer that slides off it, until that's lifted.
   <button
     class="plain pad {move.name}"
@@ -24,6 +27,7 @@ view Pad(move: Move, children: view()) {
     on.pointerup={controls.release(:pointer(event.id))}
     on.pointercancel={controls.release(:pointer(event.id))}
     on.contextmenu.prevent={}
+    ...
   >
     children()
   </button>
