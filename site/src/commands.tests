@@ -14,3 +14,14 @@ test "on any keyboard, a key in a ride either moves her or gives its letter's or
     expect order_for(event, :paused) == order
   }
 }
+
+test "on a Cyrillic keyboard, P, R and M go by their places" {
+  expect order_for(KeyEvent { key: "з", code: "KeyP" }, :riding) == :pause
+  expect order_for(KeyEvent { key: "к", code: "KeyR" }, :riding) == :restart
+  expect order_for(KeyEvent { key: "ь", code: "KeyM" }, :riding) == :mute
+}
+
+test "on a Dvorak keyboard, they go by their letters" {
+  expect order_for(KeyEvent { key: "l", code: "KeyP" }, :riding) is none
+  expect order_for(KeyEvent { key: "p", code: "KeyR" }, :riding) == :pause
+}
