@@ -25,3 +25,28 @@ test "on a Dvorak keyboard, they go by their letters" {
   expect order_for(KeyEvent { key: "l", code: "KeyP" }, :riding) is none
   expect order_for(KeyEvent { key: "p", code: "KeyR" }, :riding) == :pause
 }
+
+test "a letter of any other alphabet does just what a QWERTY keyboard's key does in its place" (
+  phase: Phase,
+  ctrl: Bool,
+  repeat: Bool,
+) {
+  // These are Cyrillic, Greek, Hebrew, Arabic, Armenian, Georgian, Thai, Hindi and Korean. The
+  // Cyrillic р and м only look like p and m. Hindi has a vowel sign in R's place, and Arabic has a
+  // key for two letters.
+  for key in ["р", "м", "З", "π", "פ", "ح", "لا", "պ", "პ", "ย", "ज", "ी", "ㅔ"] {
+    for place in "ABCDEFGHIJKLMNOPQRSTUVWXYZ".chars {
+      qwerty = KeyEvent { key: "{place.lower_ascii()}", code: "Key{place}", ctrl, repeat }
+      expect order_for(KeyEvent { ..qwerty, key }, phase) == order_for(qwerty, phase)
+    }
+
+    expect order_for(KeyEvent { key, code: "BracketLeft" }, phase) is none
+  }
+}
+
+test "no other key goes by its place" {
+  code = each("KeyP", "KeyR", "KeyM")
+  for key in ["l", "é", "ř", "ß", "ı", "ơ", "ə", ";", "№", "€", "٣", "\u{301}", "Dead", ""] {
+    expect order_for(KeyEvent { key, code }, :riding) is none
+  }
+}
