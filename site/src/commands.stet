@@ -1,4 +1,5 @@
 // The keys that do something once, unlike those that are held to ride.
+import unicode
 import widgets/shortcuts { Command }
 import ./controls { move_for_key }
 import ./game { Phase }
@@ -26,7 +27,19 @@ fn order_for(event: KeyEvent, phase: Phase) -> Order? {
 
   // Each command is a single key, so the listener has nothing to remember.
   var listener = shortcuts.Listener()
-  listener.press(event, available_in(phase))
+  listener.press(KeyEvent { ..event, key: latin_key(event) }, available_in(phase))
+}
+
+// A keyboard for another alphabet has no P, R or M, so its letters go by their place.
+fn latin_key(event: KeyEvent) -> Text {
+  place = event.code.strip_prefix("Key") else return event.key
+  if event.key.chars.any(is_of_another_alphabet) { unicode.lower(place) } else { event.key }
+}
+
+// Some alphabets write a vowel as a mark on another letter.
+fn is_of_another_alphabet(typed: Char) -> Bool {
+  is_letter = unicode.is_letter(typed) or unicode.mark_category(typed) is not none
+  is_letter and unicode.script(typed) is not :latin | :common | :inherited
 }
 
 pub fn hear(event: KeyEvent) {

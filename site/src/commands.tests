@@ -28,6 +28,7 @@ test "on a Dvorak keyboard, they go by their letters" {
 
 test "a letter of any other alphabet does just what a QWERTY keyboard's key does in its place" (
   phase: Phase,
+  shift: Bool,
   ctrl: Bool,
   repeat: Bool,
 ) {
@@ -36,7 +37,8 @@ test "a letter of any other alphabet does just what a QWERTY keyboard's key does
   // key for two letters.
   for key in ["р", "м", "З", "π", "פ", "ح", "لا", "պ", "პ", "ย", "ज", "ी", "ㅔ"] {
     for place in "ABCDEFGHIJKLMNOPQRSTUVWXYZ".chars {
-      qwerty = KeyEvent { key: "{place.lower_ascii()}", code: "Key{place}", ctrl, repeat }
+      letter = if shift { place } else { place.lower_ascii() }
+      qwerty = KeyEvent { key: "{letter}", code: "Key{place}", shift, ctrl, repeat }
       expect order_for(KeyEvent { ..qwerty, key }, phase) == order_for(qwerty, phase)
     }
 
