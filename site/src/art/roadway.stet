@@ -28,8 +28,7 @@ pub fn draw(pen: Pen, camera: Camera, road: Road) {
   draw_flowers(pen, camera, road)
 }
 
-// An arrowhead on a track. It's far enough ahead of a bicycle at `distance` that she never hides
-// it.
+// An arrowhead on a track, far enough ahead of a bicycle at `distance` not to be hidden by it.
 pub fn draw_mark(pen: Pen, road: Road, track: Track, distance: F64) {
   ahead = distance + 2.0
   arrowhead = "M-14-13L22 0L-22 13L-10 0z"

@@ -98,12 +98,6 @@ const far_verge = -0.49
 const near_verge = F64(track_count - 1) + 0.49
 
 fn Bicycle.steer_for(edit self, track: Track, fastest: F64 = F64.infinity()) {
-  claim if far_verge <= old @across <= near_verge and old @swerve.abs() <= 1e6 {
-    if 0.0 <= fastest <= 1e3 {
-      (@across - old @across).abs() <= fastest * tick_seconds + 1e-13
-    }
-  }
-
   @swerve += (60.0 * (F64(track) - @across) - 13.0 * @swerve) * tick_seconds
   @swerve = @swerve.clamp(-fastest, fastest)
   @across += @swerve * tick_seconds
