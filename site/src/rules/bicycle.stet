@@ -159,6 +159,8 @@ pub fn Bicycle.rack_acceleration(self) -> Vector {
 
 // A lump that strikes the glass at this velocity makes the bicycle lurch, buck and swerve.
 pub fn Bicycle.take_knock(edit self, knock: Vector) {
+  claim if old @is_level() and knock == Vector {} { @is_level() }
+
   @speed = max(@speed + 0.25 * knock.x, 0.0)
   @rear.climb += 0.3 * knock.y
   @front.climb -= 0.17 * knock.x

@@ -133,6 +133,9 @@ pub fn Ride.tick(edit self, controls: Controls) {
   if @bicycle.distance > 0.0 { @ticks += 1 }
   @knock = @jar.shake(@bicycle.rack_acceleration())
   @bicycle.take_knock(@knock)
+
+  // Without this step, the proof about smooth ground takes a long search.
+  prove if old @is_unshaken() and @is_on_smooth_ground() { @bicycle.is_level() and @jar.is_still() }
   @basket.follow(@bicycle.front)
   @eggs.feel(@basket.jolt)
   if @eggs.whole < eggs_before { @lean_at_break = @bicycle.lean }
