@@ -16,7 +16,7 @@ const longest_frame_seconds = 0.25
 pub type Phase = choosing | riding | paused | at_market
 
 pub var phase = Phase.choosing
-pub var ride = Ride(:lane)
+pub var ride = Ride(Road(:lane))
 pub var shouts = Exclamations()
 
 // She can't steer until she rolls, so meanwhile the road shows which track she has picked.
@@ -68,7 +68,7 @@ task run_ride {
   }
 
   @phase = :at_market
-  records.enter(@ride.road, delivery_of(@ride))
+  records.enter(@ride.road.country, delivery_of(@ride))
 }
 
 fn tick() {

@@ -2,15 +2,15 @@
 import storage
 import ./rules/best { Best }
 import ./rules/market { Delivery, Rosette }
-import ./rules/road { Road }
+import ./rules/road { Country }
 
 live saved = storage.slot("bests", Map<Text, Best>())
 
 pub live rosettes_won =
   Rosette.all.filter(rosette => { @saved.value.any((_, best) => best.rosettes.has(rosette)) })
 
-pub fn best_on(road: Road) -> Best? { @saved.value.get(road.name) }
+pub fn best_on(country: Country) -> Best? { @saved.value.get(country.name) }
 
-pub fn enter(road: Road, delivery: Delivery) {
-  @saved.change(bests => bests.get_or_insert(road.name, Best {}).add(delivery))
+pub fn enter(country: Country, delivery: Delivery) {
+  @saved.change(bests => bests.get_or_insert(country.name, Best {}).add(delivery))
 }

@@ -56,9 +56,9 @@ fn draw_near_hills(pen: Pen, layer: Camera, road: Road, seconds: F64) {
     fill_below(pen, layer, colors.near_hills, hill_y)
     layer.along(70.0, (index, start) => {
       x = start + 50.0 * jitter(index, 3)
-      if road == :boardwalk and index.floor_mod(12) == 3 {
+      if road.country == :boardwalk and index.floor_mod(12) == 3 {
         pen.place(Placing { x, y: hill_y(x) + 8.0 }, () => draw_mill(pen, seconds))
-      } else if road == :wood or jitter(index, 4) < 0.5 {
+      } else if road.country == :wood or jitter(index, 4) < 0.5 {
         scale = 0.16 + 0.12 * jitter(index, 5)
         pen.place(Placing { x, y: hill_y(x) + 12.0, scale }, () => draw_tree(pen, colors))
       }
@@ -74,7 +74,7 @@ fn draw_field(pen: Pen, layer: Camera, road: Road, seconds: F64) {
     layer.along(260.0, (index, start) => {
       spot = Placing { x: start + 120.0 * jitter(index, 6), y: 8.0 + 14.0 * jitter(index, 7) }
       size = jitter(index, 8)
-      match road {
+      match road.country {
         :lane if index % 2 != 0 => pen.place(spot, () => draw_cow(pen, seconds + F64(index)))
         :lane =>
           pen.place(Placing { ..spot, scale: 0.6 + 0.3 * size }, () => draw_tree(pen, colors))

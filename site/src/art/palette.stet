@@ -15,7 +15,7 @@ pub data Palette {
 }
 
 pub fn palette_of(road: Road) -> Palette {
-  match road {
+  match road.country {
     :lane => Palette {
       sky: "#8ecbe6",
       haze: "#fdf2d2",

@@ -47,8 +47,8 @@ fn fill_from(pen: Pen, camera: Camera, road: Road, across: F64, color: Str) {
 }
 
 fn draw_fence(pen: Pen, camera: Camera, road: Road) {
-  if road == :wood { return }
-  color = if road == :lane { "#fbf3df" } else { "#9a7650" }
+  if road.country == :wood { return }
+  color = if road.country == :lane { "#fbf3df" } else { "#9a7650" }
   for across in [-1.3, -1.7] { pen.stroke(line_along(camera, road, across), color, 4.5) }
   camera.along(
     130.0,

@@ -1,6 +1,6 @@
 import ./bicycle { Controls, Lean }
 import ./ride { Ride }
-import ./road { Road }
+import ./road { Country, Road }
 import ./ticks { ticks_per_second }
 
 fn after_a_tick(front: End) -> Basket {
@@ -23,7 +23,7 @@ test "a blow to the wheel is no jolt until it moves the basket" {
 }
 
 test "all through a ride, the jolt is what the basket's heights say that it is" {
-  var ride = Ride(each(Road.lane, Road.boardwalk, Road.wood))
+  var ride = Ride(Road(each(Country.lane, Country.boardwalk, Country.wood)))
   controls = Controls { is_pedaling: true, lean: each(Lean.back, Lean.upright, Lean.forward) }
   var last_rise = 0.0, hardest_drop = 0.0, hardest_lift = 0.0
   while not ride.has_arrived() {
@@ -44,7 +44,7 @@ test "all through a ride, the jolt is what the basket's heights say that it is" 
 }
 
 test "the basket is jolted by the front wheel, before the rear one meets the bump" {
-  var ride = Ride(:wood)
+  var ride = Ride(Road(:wood))
   while ride.bicycle.rear.ground == 0.0 { ride.tick(Controls { is_pedaling: true, track: 0 }) }
   expect ride.basket.needle > 10 and ride.bicycle.rear.height < 0.001
 }

@@ -34,7 +34,7 @@ test "at any crawl she reaches the next track, but not within a quarter of a met
   // She's on the next track once she feels no other.
   while (bicycle.across - F64(from)).abs() < 0.95 {
     bicycle.speed = speed
-    bicycle.roll(:lane, Controls { track: picked })
+    bicycle.roll(Road(:lane), Controls { track: picked })
     expect bicycle.distance < 0.6
   }
 
@@ -44,7 +44,7 @@ test "at any crawl she reaches the next track, but not within a quarter of a met
 
 // These figures are from before steering depended on her speed at all.
 test "from 1 m/s up, steering and the lump's knocks are at full strength" {
-  var ride = Ride(:boardwalk), total_across = 0.0
+  var ride = Ride(Road(:boardwalk)), total_across = 0.0
   while ride.meters_to_go() > 1 {
     is_pedaling = ride.bicycle.speed < 1.3 or ride.seconds() / 4 % 2 == 0
     track = if ride.seconds() < 1 { 1 } else { [0, 2, 1, 2, 0, 1][ride.ticks / 150 % 6] }

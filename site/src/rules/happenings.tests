@@ -1,9 +1,10 @@
 import ./bicycle { Lean }
 import ./market { delivery_of }
 import ./ticks { ticks_per_second }
+import ./road { Road }
 
 fn story_of(lean: Lean) -> List<Happening> {
-  var ride = Ride(:wood), story = List<Happening>()
+  var ride = Ride(Road(:wood)), story = List<Happening>()
   while not ride.has_arrived() {
     story.append(watch_tick(edit ride, Controls { is_pedaling: true, lean }))
   }
@@ -30,7 +31,7 @@ test "each egg, each root and the bell are told once" {
 }
 
 test "the bell rings in the very tick in which the tip is lost" {
-  var ride = Ride(:wood), tip = 0
+  var ride = Ride(Road(:wood)), tip = 0
   while not watch_tick(edit ride, Controls { is_pedaling: true, lean: :back }).has(:bell) {
     expect not ride.has_arrived()
     tip = delivery_of(ride).tip_pence()

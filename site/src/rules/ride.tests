@@ -1,6 +1,6 @@
 import ./bicycle { Lean, wheelbase }
 import ./riders { ride_to_market, skillful }
-import ./road { Track }
+import ./road { Country, Track }
 import ./surface { patch_length }
 import ./ticks { ticks_per_second }
 
@@ -9,7 +9,7 @@ fn steadily(road: Road, lean: Lean) -> Ride {
 }
 
 test "nothing that she does on a smooth track churns the cream" (moves: List<(Bool, Lean)>) {
-  var ride = Ride(:lane), tick = 0
+  var ride = Ride(Road(:lane)), tick = 0
 
   // The lane's near track is smooth for 39 meters.
   while ride.bicycle.distance + wheelbase < 38.9 {
@@ -22,7 +22,7 @@ test "nothing that she does on a smooth track churns the cream" (moves: List<(Bo
 }
 
 test "steering onto a smooth track doesn't catch the bumps of the one beyond it" {
-  var ride = Ride(:lane)
+  var ride = Ride(Road(:lane))
 
   // From 12 to 24 meters, only the lane's far track has cobbles.
   while ride.bicycle.distance < 11.0 { ride.tick(Controls { is_pedaling: true, track: 2 }) }
@@ -34,7 +34,7 @@ test "steering onto a smooth track doesn't catch the bumps of the one beyond it"
 }
 
 test "weaving between two smooth tracks shakes nothing, on any stretch of any road" {
-  road = each(Road.lane, Road.boardwalk, Road.wood)
+  road = Road(each(Country.lane, Country.boardwalk, Country.wood))
   ticks_per_turn = each(10, 60, 170)
 
   // She steers at full strength only at the second pace.
@@ -60,7 +60,7 @@ test "weaving between two smooth tracks shakes nothing, on any stretch of any ro
 }
 
 test "the claims about smooth ground apply to a good part of every stage of a ride" {
-  var ride = Ride(:lane), smooth_ticks = [0; 4]
+  var ride = Ride(Road(:lane)), smooth_ticks = [0; 4]
   while not ride.has_arrived() {
     ride.tick(Controls { is_pedaling: true })
     if ride.is_on_smooth_ground() { smooth_ticks[Int(ride.jar.cream.stage)] += 1 }
@@ -71,7 +71,7 @@ test "the claims about smooth ground apply to a good part of every stage of a ri
 
 // A ride on the boardwalk in mid-slosh, moved to the endless smooth hills behind the dairy.
 fn off_the_bumps(stage: Stage) -> Ride {
-  var ride = Ride(:boardwalk)
+  var ride = Ride(Road(:boardwalk))
   while ride.jar.cream.percent_through(stage) < 10 { ride.tick(Controls { is_pedaling: true }) }
   ride.bicycle.distance = -1000.0
   ride
@@ -95,14 +95,14 @@ test "on smooth ground any slosh settles, however she rides" (stage: Stage, move
 }
 
 test "a skillful rider brings all the butter and all the eggs within a minute" {
-  ride = ride_to_market(each(Road.lane, Road.boardwalk, Road.wood), skillful)
+  ride = ride_to_market(Road(each(Country.lane, Country.boardwalk, Country.wood)), skillful)
   expect ride.jar.cream.butter_grams() == 250
   expect ride.eggs.whole == 6
   expect ride.ticks < 60 * ticks_per_second
 }
 
 test "no one way of sitting does everything" {
-  road = each(Road.lane, Road.boardwalk, Road.wood)
+  road = Road(each(Country.lane, Country.boardwalk, Country.wood))
   expect steadily(road, :back).ticks > 60 * ticks_per_second
   expect steadily(road, :forward).eggs.whole == 0
   upright = steadily(road, :upright)
@@ -110,11 +110,11 @@ test "no one way of sitting does everything" {
 }
 
 test "a beginner who only pedals down the lane still hears the cream break" {
-  expect steadily(:lane, :upright).jar.cream.stage == :butter
+  expect steadily(Road(:lane), :upright).jar.cream.stage == :butter
 }
 
 test "the lump knocks the bicycle off its line, and cream never does" {
-  var ride = Ride(:boardwalk), widest_swerve = 0.0
+  var ride = Ride(Road(:boardwalk)), widest_swerve = 0.0
   while not ride.has_arrived() {
     ride.tick(Controls { is_pedaling: true })
     widest_swerve = max(widest_swerve, (ride.bicycle.across - 1.0).abs())
@@ -125,7 +125,7 @@ test "the lump knocks the bicycle off its line, and cream never does" {
 }
 
 test "the lump and the bicycle don't keep shaking each other once she has stopped" {
-  var ride = Ride(:wood)
+  var ride = Ride(Road(:wood))
   while ride.knock.length() < 0.5 { ride.tick(skillful(ride)) }
   rest = Controls { lean: each(Lean.back, Lean.upright, Lean.forward) }
   for _ in 0..20 * ticks_per_second { ride.tick(rest) }
@@ -149,7 +149,7 @@ test "however she rides, she stays on the road" (road: Road, moves: List<Control
 test "the lump doesn't knock her off the road as she sprints along its edge" {
   churn = Controls { is_pedaling: true, lean: :back, track: 0 }
   sprint = Controls { is_pedaling: true, lean: :forward, track: 2 }
-  var ride = Ride(:wood)
+  var ride = Ride(Road(:wood))
   while not ride.has_arrived() {
     ride.tick(if ride.bicycle.distance < 120.0 { churn } else { sprint })
     expect ride.bicycle.across < 2.5
@@ -157,7 +157,7 @@ test "the lump doesn't knock her off the road as she sprints along its edge" {
 }
 
 test "steering on and off a root at a standstill churns nothing" {
-  var ride = Ride(:wood)
+  var ride = Ride(Road(:wood))
   for _ in 0..4 * ticks_per_second { ride.tick(Controls { is_pedaling: true }) }
   while ride.bicycle.speed > 0.0 { ride.tick(Controls {}) }
   expect ride.bicycle.distance.is_near(14.3, 0.1)
@@ -174,7 +174,7 @@ test "steering on and off a root at a standstill churns nothing" {
 }
 
 test "cream that's churned on one spot has all its stages in the trace" {
-  var ride = Ride(:wood)
+  var ride = Ride(Road(:wood))
   while ride.bicycle.distance < 12.5 {
     ride.tick(Controls { is_pedaling: ride.bicycle.speed < 0.6 })
   }

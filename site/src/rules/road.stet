@@ -5,11 +5,16 @@ import ./surface { Surface, patch_length }
 pub const track_count = 3
 pub type Track = Int where 0 <= it < track_count
 
-pub table Road | title: Str       | advice: Str                         | hill_height: F64 {
-  lane         | "Dairy Lane"     | "The long way, over kindly cobbles" | 0.35
-  boardwalk    | "Mill Boardwalk" | "Loose planks along the river"      | 0.15
-  wood         | "Oak Hollow"     | "The short cut. Mind the roots"     | 0.6
+pub table Country | title: Str       | advice: Str                         | hill_height: F64 {
+  lane            | "Dairy Lane"     | "The long way, over kindly cobbles" | 0.35
+  boardwalk       | "Mill Boardwalk" | "Loose planks along the river"      | 0.15
+  wood            | "Oak Hollow"     | "The short cut. Mind the roots"     | 0.6
 }
+
+// A road takes its name, its hills and its scenery from its country.
+pub data Road { country: Country }
+
+pub fn Road.new(country: Country) -> Road { Road { country } }
 
 // Each row of a map is a track, and each character is a patch.
 const lane_map = read_map([
@@ -40,7 +45,7 @@ table read_patch(mark: u8) -> Surface {
 fn read_map(rows: [Str]) -> List<List<Surface>> { rows.map(row => row.bytes.map(read_patch)) }
 
 pub fn Road.patches(self, track: Track) -> [Surface] {
-  match self {
+  match @country {
     :lane => lane_map[track]
     :boardwalk => boardwalk_map[track]
     :wood => wood_map[track]
@@ -87,9 +92,9 @@ const meters_per_radian = 8.0
 
 // Hills change the bicycle's speed, but are too gentle to shake anything.
 pub fn Road.elevation(self, distance: F64) -> F64 {
-  @hill_height * (1.0 - (distance / meters_per_radian).cos())
+  @country.hill_height * (1.0 - (distance / meters_per_radian).cos())
 }
 
 pub fn Road.slope(self, distance: F64) -> F64 {
-  @hill_height * (distance / meters_per_radian).sin() / meters_per_radian
+  @country.hill_height * (distance / meters_per_radian).sin() / meters_per_radian
 }

@@ -1,5 +1,6 @@
 import ./bicycle { Controls }
 import ./riders { ride_to_market }
+import ./road { Road }
 
 test "a meter adds up its slosh, and keeps its hardest jolt and its last stage" {
   var trace = Trace()
@@ -21,7 +22,7 @@ test "a meter adds up its slosh, and keeps its hardest jolt and its last stage" 
 }
 
 test "a ride's trace accounts for every meter, every egg and all of the churning" {
-  ride = ride_to_market(:wood, _ => Controls { is_pedaling: true })
+  ride = ride_to_market(Road(:wood), _ => Controls { is_pedaling: true })
   samples = ride.trace.samples
   expect samples.size == 180
   expect ride.trace.meters_of_breaks().size == 6 - ride.eggs.whole

@@ -6,7 +6,7 @@ import ../game
 import ../records
 import ../rules/best { Best }
 import ../rules/market { bell_seconds, pounds }
-import ../rules/road { Road }
+import ../rules/road { Country, Road }
 import ./canvas { Canvas }
 import ./legend { RosetteLegend, SurfaceLegend }
 
@@ -19,7 +19,7 @@ pub view Choosing() {
       "There are also eggs in the front basket."
     </p>
     <h2>"How rough a road do you dare?"</h2>
-    for road in Road.all { <RoadChoice road={road}/> }
+    for country in Country.all { <RoadChoice road={Road(country)}/> }
     <SurfaceLegend/>
     if not records.rosettes_won.is_empty() { <RosetteLegend rosettes={records.rosettes_won}/> }
   </section>
@@ -28,14 +28,14 @@ pub view Choosing() {
 view RoadChoice(road: Road) {
   <button
     class="plain road"
-    aria-label="Ride {road.title}"
-    aria-describedby="about-{road.name}"
+    aria-label="Ride {road.country.title}"
+    aria-describedby="about-{road.country.name}"
     on.pointerenter={game.look_down(road)}
     on.focus={game.look_down(road)}
     on.click={game.set_off(road)}
   >
-    <strong>{road.title}</strong>
-    if records.best_on(road) is some(best) {
+    <strong>{road.country.title}</strong>
+    if records.best_on(road.country) is some(best) {
       <span class="best">
         for index, rosette in best.rosettes key index {
           <span title={rosette.label} style.color={rosette_color(rosette)}>
@@ -46,16 +46,18 @@ view RoadChoice(road: Road) {
       </span>
     }
     <span class="advice">{advice_on(road)}</span>
-    <span class="sr-only" id="about-{road.name}">{describe(road, records.best_on(road))}</span>
+    <span class="sr-only" id="about-{road.country.name}">
+      {describe(road, records.best_on(road.country))}
+    </span>
     <Canvas
       class="map"
-      aria-label="A map of {road.title}"
+      aria-label="A map of {road.country.title}"
       on.paint={route.draw_map(value.pen, road)}
     />
   </button>
 }
 
-fn advice_on(road: Road) -> Text { "{road.advice} · {road.length().to_fixed(0)} m" }
+fn advice_on(road: Road) -> Text { "{road.country.advice} · {road.length().to_fixed(0)} m" }
 
 // The button's label hides what's in it from a screen reader, so this says it all again.
 fn describe(road: Road, record: Best?) -> Text {

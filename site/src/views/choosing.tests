@@ -49,13 +49,13 @@ test "the legend and a road's description name just the rosettes that are shown,
   set_time_limit(120s)
   tab = open_tab("/")
   tab.set_frame_rate(4)
-  for road in Road.all {
+  for road in Country.all {
     for choice in 0..8 {
       won = Rosette.all.filter(rosette => (choice >> Int(rosette)) % 2 == 1)
       tab.store(:local, "bests", "\{\"{road.name}\": {json.encode(Best { rosettes: won })}}")
       expect tab.count(css("[title]")) == won.size
       expect tab.texts(css("li"))[Surface.all.size..] == won.map(rosette => "{rosette.label}")
-      for other in Road.all {
+      for other in Country.all {
         heard = description_of(tab, "Ride {other.title}")
         expect heard.contains("Best £0.00") == (other == road)
         expect Rosette.all.filter(rosette => heard.contains(rosette.label))

@@ -8,7 +8,7 @@ const lean_back = "Too hard! Lean back ← over big bumps to spare the eggs."
 const steer_around = "Too hard, even leaning back! Steer ↑ ↓ around the biggest bumps."
 
 test "a good ride hears each piece of advice once, in order" {
-  var ride = Ride(:lane), heard = List<Text>()
+  var ride = Ride(Road(:lane)), heard = List<Text>()
   while not ride.has_arrived() {
     opening = advice_for(ride).words().list()[..2].join(" ")
     if heard.last() != opening { heard.push(opening) }
@@ -86,7 +86,7 @@ test "however she rides, the advice fits her lean as the latest egg broke" (
 
 test "the advice changes halfway into leaning back" {
   // Leaning back in every other tick keeps her just one side of halfway or the other.
-  leans = [0, 1].flat_map(beat => ride_with_coach(:lane, tick => {
+  leans = [0, 1].flat_map(beat => ride_with_coach(Road(:lane), tick => {
     Controls { lean: if tick % 2 == beat { :back } else { :upright }, track: 2 }
   }))
 
@@ -94,7 +94,7 @@ test "the advice changes halfway into leaning back" {
 }
 
 test "the last egg has its own line, even if she was leaning back" {
-  leans = ride_with_coach(:boardwalk, tick => {
+  leans = ride_with_coach(Road(:boardwalk), tick => {
     Controls { lean: if tick < 1700 { :forward } else { :back }, track: 0 }
   })
 

@@ -2,6 +2,7 @@ import test_tabs { BrowserTab, becomes_true, css, role, wait }
 import ../playing { color_in, row_of_marker, start_ride, text_of }
 import ../rules/bicycle { Controls }
 import ../rules/ride { Ride }
+import ../rules/road { Road }
 
 with test_tabs
 
@@ -59,7 +60,7 @@ test "at 3.0 G the needle meets the mark, and only at 3.1 G does it pass it and 
   expect readings.has(30) and readings.has(31)
 
   // The same ride with no page has the same hardest jolt.
-  var ride = Ride(:wood)
+  var ride = Ride(Road(:wood))
   while ride.seconds() < 22 { ride.tick(Controls { is_pedaling: true }) }
   expect readings.max() == ride.trace.samples.map(sample => Int(sample.hardest_jolt)).max()
 }

@@ -19,9 +19,9 @@ pub view MarketDay() {
     <section class="results">
       // The focus doesn't go to a button, since the player is probably still holding Space.
       <h1 tabindex="-1" autofocus>"“{remark_on(@delivery)}”"</h1>
-      <p class="journey">"{game.ride.road.title} in {@delivery.seconds} seconds"</p>
+      <p class="journey">"{game.ride.road.country.title} in {@delivery.seconds} seconds"</p>
       <Receipt delivery={@delivery}/>
-      if records.best_on(game.ride.road) is some(best) {
+      if records.best_on(game.ride.road.country) is some(best) {
         <p class="record">
           if best.pence > @delivery.total_pence() {
             "Your best on this road is {pounds(best.pence)}."

@@ -4,6 +4,7 @@ import ../rules/bicycle { Controls }
 import ../rules/ride { Ride }
 import ../rules/riders { ride_to_market }
 import ../rules/trace { Sample }
+import ../rules/road { Road }
 
 fn color_at(tab: BrowserTab, meter: Int, y: F64) -> Text {
   color_in(tab, ".trace", (F64(meter) + 0.5) / 180.0, y / F64(chart_height))
@@ -13,7 +14,9 @@ test "the trace is below the stall, and shows what happened on the ride" with te
   set_time_limit(120s)
 
   // This rides the same way with no page, and notes what happens without the ride's own trace.
-  var ride = Ride(:wood), story: List<Text> = ["Runny cream from 0 m"], breaks = List<Int>()
+  var ride = Ride(Road(:wood))
+  var story: List<Text> = ["Runny cream from 0 m"]
+  var breaks = List<Int>()
   var jolts = List.filled(180, 0)
   while not ride.has_arrived() {
     meter = ride.bicycle.distance.floor().to_int_clamped()
@@ -57,7 +60,7 @@ test "the trace is below the stall, and shows what happened on the ride" with te
 
 test "a gentle ride's trace stays under the limit's line" with test_tabs {
   set_time_limit(120s)
-  ride = ride_to_market(:wood, _ => Controls { is_pedaling: true, lean: :back })
+  ride = ride_to_market(Road(:wood), _ => Controls { is_pedaling: true, lean: :back })
   jolts = ride.trace.samples.map(sample => sample.hardest_jolt)
   hardest = jolts.max() else panic("the ride has no trace")
   meter = jolts.find(hardest) else panic("the hardest jolt is one of them")
@@ -75,7 +78,7 @@ test "a gentle ride's trace stays under the limit's line" with test_tabs {
 
 test "each jolt over the limit shows red, even with fewer pixels than meters" with test_tabs {
   set_time_limit(180s)
-  ride = ride_to_market(:lane, _ => Controls { is_pedaling: true, lean: :forward })
+  ride = ride_to_market(Road(:lane), _ => Controls { is_pedaling: true, lean: :forward })
   tab = start_ride()
   hold_to_market(tab, ["space", "right"])
 
