@@ -1,4 +1,5 @@
 // What each customer in the order book asks for, and what they pay for it, in pence.
+import json { Json }
 import ./cream { Stage, whole_lump_grams }
 import ./market { Delivery, EggCount, Grams, tip_per_second }
 import ./road { Country }
@@ -31,6 +32,8 @@ pub table Day | title: Str | customer: Str | country: Country | eggs: EggCount |
   saturday  | "Saturday"  | "Squire’s cook" | :wood      | 6 | 52 | 1000
 }
 
+pub Day is Json
+
 pub table wanted_on(day: Day) -> Wanted {
   :monday    => :butter(200, whole_lump_grams)
   :tuesday   => :cream(:whipped)
@@ -40,10 +43,11 @@ pub table wanted_on(day: Day) -> Wanted {
   :saturday  => :butter(whole_lump_grams, whole_lump_grams)
 }
 
-pub const week_count = 4
-pub type Week = Int where 1 <= it <= week_count
+pub type Week = Int where 1 <= it <= 4
+pub const weeks: List<Week> = [1, 2, 3, 4]
 
 pub data Order { week: Week, day: Day }
+pub Order is Json
 
 pub fn Order.bell(self) -> Int { @day.first_bell - (@week - 1) }
 
