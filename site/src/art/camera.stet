@@ -9,18 +9,28 @@ pub const track_depth = 46.0
 // `scale` is in pixels to the centimeter.
 pub data Camera { left: F64, top: F64, right: F64, bottom: F64, scale: F64 }
 
-// The rider stays near the left, so that most of the screen shows what's coming.
-pub fn following(pen: Pen, road: Road, distance: F64) -> Camera {
-  scale = min(pen.height / 700.0, pen.width / 680.0)
-  (width, height) = (pen.width / scale, pen.height / scale)
-  left = distance * 100.0 - (width * 0.3 - 110.0)
-  top = -road.elevation(distance + 2.0) * 100.0 - road_level(width, height) + track_depth
+// An upright screen is this wide, which leaves a little over 7 m beyond the front wheel.
+const upright_width = 960.0
+const upright_room_behind = 94.0
+
+// On an upright screen, the map and the pads need this many pixels below the middle of the road.
+const room_for_thumbs = 245.0
+
+// The rider stays near the left, so that most of the screen shows what's coming. The screen's size
+// is in pixels.
+pub fn following(screen_width: F64, screen_height: F64, road: Road, distance: F64) -> Camera {
+  is_upright = screen_height > screen_width
+  least_width = if is_upright { upright_width } else { 680.0 }
+  scale = min(screen_height / 700.0, screen_width / least_width)
+  (width, height) = (screen_width / scale, screen_height / scale)
+  left = distance * 100.0 - (if is_upright { upright_room_behind } else { width * 0.3 - 110.0 })
+  top = -road.elevation(distance + 2.0) * 100.0 - road_level(width, height, scale) + track_depth
   Camera { left, top, right: left + width, bottom: top + height, scale }
 }
 
-// How far down the screen the road is. An upright phone needs more room below it, for thumbs.
-fn road_level(width: F64, height: F64) -> F64 {
-  height * (if height > width { 0.62 } else { 0.7 })
+// How far down the screen the road is.
+fn road_level(width: F64, height: F64, scale: F64) -> F64 {
+  if height > width { min(height * 0.62, height - room_for_thumbs / scale) } else { height * 0.7 }
 }
 
 pub fn ground_y(road: Road, distance: F64, across: F64) -> F64 {
@@ -31,7 +41,7 @@ pub fn ground_y(road: Road, distance: F64, across: F64) -> F64 {
 // horizon.
 pub fn Camera.distant(self, pace: F64) -> Camera {
   (left, height) = (@left * pace, @bottom - @top)
-  top = 130.0 - road_level(@right - @left, height)
+  top = 130.0 - road_level(@right - @left, height, @scale)
   Camera { left, top, right: left + @right - @left, bottom: top + height, scale: @scale }
 }
 

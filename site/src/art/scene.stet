@@ -12,7 +12,7 @@ import ./stall
 
 // `seconds` moves the things that have nothing to do with the ride, such as the mill's sails.
 pub fn draw(pen: Pen, ride: Ride, marked: Track?, shouts: Exclamations, seconds: F64) {
-  camera = following(pen, ride.road, ride.bicycle.distance)
+  camera = following(pen.width, pen.height, ride.road, ride.bicycle.distance)
   landscape.draw(pen, camera, ride.road, seconds)
   camera.shoot(pen, () => {
     roadway.draw(pen, camera, ride.road)

@@ -1,0 +1,73 @@
+import test_tabs { BrowserTab, css, wait }
+import ../playing { start_ride }
+import ../rules/bicycle { Controls }
+import ../rules/ride { Ride }
+import ../rules/ticks { ticks_per_second }
+
+// The front tire reaches 1.48 m beyond the rear hub.
+const last_meter_in_sight = 1.48 + 7.0
+
+pub const upright_phones = [(320, 568), (375, 553), (360, 640), (360, 700), (390, 800), (430, 932)]
+
+// Where a spot on the road is on the screen, in pixels.
+fn on_screen(camera: Camera, road: Road, distance: F64, across: F64) -> (F64, F64) {
+  (x, y) = (distance * 100.0, ground_y(road, distance, across))
+  ((x - camera.left) * camera.scale, (y - camera.top) * camera.scale)
+}
+
+type Pixels = Int where 200 <= it <= 2000
+
+test "any upright screen shows the jar, and 7 m beyond the front wheel" (
+  road: Road,
+  width: Pixels,
+  extra_height: Pixels,
+) {
+  height = width + extra_height - 199
+  for meter in 0..270 {
+    camera = following(F64(width), F64(height), road, F64(meter))
+    expect on_screen(camera, road, F64(meter) - 0.5, 1.0).0 > 0.0
+    expect on_screen(camera, road, F64(meter) + last_meter_in_sight, 1.0).0 <= F64(width)
+  }
+}
+
+// Oak Hollow's hills are the steepest, so its tracks go highest and lowest on the screen.
+pub fn expect_road_in_sight(tab: BrowserTab, width: Int, height: Int) {
+  covers = tab.bounding_boxes(css(".pad, .panel, .coach, .tools"))
+  road = Road(:wood)
+  for meter in 0..180 {
+    camera = following(F64(width), F64(height), road, F64(meter))
+    for ahead in [0.0, 4.0, last_meter_in_sight] {
+      (_, far_edge) = on_screen(camera, road, F64(meter) + ahead, -0.5)
+      (_, near_edge) = on_screen(camera, road, F64(meter) + ahead, 2.5)
+      expect covers.all(box => box.y + box.height < far_edge or box.y > near_edge)
+    }
+  }
+}
+
+test "on an upright phone, nothing covers those 7 m on any hill" with test_tabs {
+  tab = start_ride()
+  for (width, height) in upright_phones {
+    tab.resize(width, height)
+    expect_road_in_sight(tab, width, height)
+  }
+}
+
+test "an upright phone draws the cobbles that are 7 m ahead" with test_tabs {
+  tab = start_ride(road: "Oak Hollow")
+  tab.resize(390, 800)
+  tab.key_down("space")
+
+  // The near track's cobbles begin at 12 m. Unlike the dirt and the grass, they're gray.
+  var ride = Ride(Road(:wood)), seen = List<Bool>()
+  for _ in 0..2 {
+    wait(1250ms)
+    for _ in 0..ticks_per_second * 5 / 4 { ride.tick(Controls { is_pedaling: true }) }
+    camera = following(390.0, 800.0, ride.road, ride.bicycle.distance)
+    (x, y) = on_screen(camera, ride.road, ride.bicycle.distance + last_meter_in_sight, 2.0)
+    color = tab.color_at(css(".scene"), x, y)
+    seen.push(color.r - color.b < 10)
+  }
+
+  expect 12.0 < ride.bicycle.distance + last_meter_in_sight < 15.0
+  expect seen == [false, true]
+}
