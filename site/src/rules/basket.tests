@@ -1,6 +1,7 @@
 import ./bicycle { Controls, Lean }
 import ./ride { Ride }
-import ./road { Country, Road }
+import ./riders { all_roads }
+import ./road { Road }
 import ./ticks { ticks_per_second }
 
 fn after_a_tick(front: End) -> Basket {
@@ -23,7 +24,7 @@ test "a blow to the wheel is no jolt until it moves the basket" {
 }
 
 test "all through a ride, the jolt is what the basket's heights say that it is" {
-  var ride = Ride(Road(each(Country.lane, Country.boardwalk, Country.wood)))
+  var ride = Ride(all_roads[each(0..21)])
   controls = Controls { is_pedaling: true, lean: each(Lean.back, Lean.upright, Lean.forward) }
   var last_rise = 0.0, hardest_drop = 0.0, hardest_lift = 0.0
   while not ride.has_arrived() {

@@ -2,7 +2,7 @@
 import json { Json }
 import ./cream { Stage, whole_lump_grams }
 import ./market { Delivery, EggCount, Grams, tip_per_second }
-import ./road { Country }
+import ./road { Country, Road }
 
 // Weights include both ends.
 pub type Wanted = cream(Stage) | butter(least: Grams, most: Grams)
@@ -48,6 +48,13 @@ pub const weeks: List<Week> = [1, 2, 3, 4]
 
 pub data Order { week: Week, day: Day }
 pub Order is Json
+
+// Week 1 has the ordinary roads. After that, each of a country's two orders a week has its own map.
+pub fn Order.road(self) -> Road {
+  if @week == 1 { return Road(@day.country) }
+  earlier_this_week = Day.all[..Int(@day)].count(other => other.country == @day.country)
+  Road { country: @day.country, layout: 1 + 2 * (@week - 2) + earlier_this_week }
+}
 
 pub fn Order.bell(self) -> Int { @day.first_bell - (@week - 1) }
 

@@ -8,7 +8,10 @@ fn missed_terms(day: Day, delivery: Delivery) -> List<Term> {
 }
 
 fn holding_space(day: Day, track: Track) -> Delivery {
-  delivery_of(ride_to_market(Road(day.country), _ => Controls { is_pedaling: true, track }))
+  delivery_of(ride_to_market(Order { week: 1, day }.road(), _ => Controls {
+    is_pedaling: true,
+    track,
+  }))
 }
 
 test "holding Space down the middle fills Monday's order, and overdoes Wednesday's" {

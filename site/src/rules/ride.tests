@@ -1,5 +1,5 @@
 import ./bicycle { Lean, wheelbase }
-import ./riders { ride_to_market, skillful }
+import ./riders { all_roads, ride_to_market, skillful }
 import ./road { Country, Track }
 import ./surface { patch_length }
 import ./ticks { ticks_per_second }
@@ -34,7 +34,7 @@ test "steering onto a smooth track doesn't catch the bumps of the one beyond it"
 }
 
 test "weaving between two smooth tracks shakes nothing, on any stretch of any road" {
-  road = Road(each(Country.lane, Country.boardwalk, Country.wood))
+  road = all_roads[each(0..21)]
   ticks_per_turn = each(10, 60, 170)
 
   // She steers at full strength only at the second pace.

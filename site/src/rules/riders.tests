@@ -1,9 +1,12 @@
 // Riders for the tests, each with a plan that a person might have.
 import ./bicycle { Controls, Lean, wheelbase }
 import ./ride { Ride }
-import ./road { Road, Track, track_count }
+import ./road { Country, Road, Track, track_count }
 import ./surface { Surface }
 import ./ticks { ticks_per_second }
+
+pub const all_roads =
+  Country.all.flat_map(country => List.filled_by(7, layout => Road { country, layout }))
 
 // A rider makes up her mind four times a second.
 pub const ticks_per_choice = ticks_per_second / 4

@@ -1,4 +1,6 @@
-// The three roads to market. The rougher a road is, the shorter it is.
+// The roads to market, through three countries. The rougher a country is, the shorter its roads
+// are.
+import ./maps { boardwalk_maps, lane_maps, wood_maps }
 import ./surface { Surface, patch_length }
 
 // A road has three tracks side by side. Track 0 is the far one, at the top of the screen.
@@ -11,44 +13,20 @@ pub table Country | title: Str       | advice: Str                         | hil
   wood            | "Oak Hollow"     | "The short cut. Mind the roots"     | 0.6
 }
 
+// Which of a country's maps says where the bumps are.
+pub type Layout = Int where 0 <= it <= 6
+
 // A road takes its name, its hills and its scenery from its country.
-pub data Road { country: Country }
+pub data Road { country: Country, layout: Layout }
 
-pub fn Road.new(country: Country) -> Road { Road { country } }
-
-// Each row of a map is a track, and each character is a patch.
-const lane_map = read_map([
-  "....oooooo.......======........oooooooo.....^^^......=======........oooooo...=====........",
-  "........oooooo.......oooooo..=====.......oooooo....oooo......======.....oooooooo...ooo....",
-  ".............====........^^.......======.......=====.....^^^.....ooooo.^^^.....ooooo......",
-])
-
-const boardwalk_map = read_map([
-  "....=======....ooooo...^^^....========...oooo..^^^^....======..ooooooo.....",
-  ".....oooo..========..ooooo..======...^^^...=======..ooooo...====..^^^^.....",
-  ".........^^^.....=======...oooooo..======....oooooo..^^^..ooooo..=====.....",
-])
-
-const wood_map = read_map([
-  "....^^^^...ooooo..^^^^^...=====..^^^^^..oooo.^^^^..=====....",
-  ".....====..^^^^...=====..^^^^..ooooo..^^^^^..=====.^^^^.....",
-  "....ooooo...=====..^^^..oooo..^^^^^..=====..^^^^.ooooooo....",
-])
-
-table read_patch(mark: u8) -> Surface {
-  'o'  => :cobbles
-  '='  => :planks
-  '^'  => :roots
-  else => :smooth
-}
-
-fn read_map(rows: [Str]) -> List<List<Surface>> { rows.map(row => row.bytes.map(read_patch)) }
+// This is the country's ordinary road.
+pub fn Road.new(country: Country) -> Road { Road { country, layout: 0 } }
 
 pub fn Road.patches(self, track: Track) -> [Surface] {
   match @country {
-    :lane => lane_map[track]
-    :boardwalk => boardwalk_map[track]
-    :wood => wood_map[track]
+    :lane => lane_maps[@layout][track]
+    :boardwalk => boardwalk_maps[@layout][track]
+    :wood => wood_maps[@layout][track]
   }
 }
 

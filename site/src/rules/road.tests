@@ -1,6 +1,11 @@
-test "a road's tracks are the same length, and begin and end smooth" (road: Road, track: Track) {
+import ./riders { all_roads }
+
+test "a country's tracks are all the same length, and begin and end smooth" (
+  road: Road,
+  track: Track,
+) {
   patches = road.patches(track)
-  expect patches.size == road.patches(0).size
+  expect patches.size == Road(road.country).patches(0).size
   expect patches[..3].all(patch => patch == :smooth)
   expect patches[patches.size - 3..].all(patch => patch == :smooth)
 }
@@ -17,7 +22,7 @@ test "a map is read a patch at a time" {
 }
 
 test "the ground has no cliffs" {
-  road = Road(each(Country.lane, Country.boardwalk, Country.wood))
+  road = all_roads[each(0..21)]
   across = each(0.0, 1.0, 2.0)
   for centimeter in 0..27_000 {
     here = F64(centimeter) / 100.0
