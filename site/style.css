@@ -37,6 +37,10 @@ canvas { display: block; }
 dialog { color: var(--ink); background: var(--paper); }
 dialog h2 { color: var(--red); font-size: 1.6rem; }
 
+/* The order book's four weeks share its width. */
+[role="tablist"] { gap: 0; }
+[role="tab"] { flex: 1; justify-content: center; gap: 3px; min-height: 44px; margin: 0; padding: 0; }
+
 /* On a phone the first screen's panel would hide the rider, so she goes above it. */
 @media (max-width: 760px) {
   .at-dairy .scene { position: absolute; height: 320px; }

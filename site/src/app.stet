@@ -7,6 +7,7 @@ import ./speaker { Speaker, WebAudio }
 import ./views/canvas { Canvas }
 import ./views/choosing { Choosing }
 import ./views/market_day { MarketDay }
+import ./views/order_book { OrderBook }
 import ./views/paused { Paused }
 import ./views/riding { Riding }
 
@@ -27,6 +28,7 @@ view Page() {
     />
     match game.phase {
       :choosing => <Choosing/>
+      :in_book => <OrderBook/>
       :riding | :paused => <Riding/>
       :at_market => <MarketDay/>
     }

@@ -13,7 +13,7 @@ const muting = Command { id: Order.mute, label: "Turn the sound off or on", keys
 
 pub fn available_in(phase: Phase) -> List<Command<Order>> {
   match phase {
-    :choosing => []
+    :choosing | :in_book => []
     :riding | :paused => [pausing, restarting, muting]
     :at_market => [restarting]
   }
@@ -46,7 +46,7 @@ pub fn hear(event: KeyEvent) {
   order = order_for(event, game.phase) else return
   match order {
     :pause => if game.phase == :paused { game.resume() } else { game.pause() }
-    :restart => game.set_off(game.ride.road)
+    :restart => game.start_again()
     :mute => sounds.toggle()
   }
 }

@@ -3,7 +3,8 @@ import ./art/exclamations { Exclamations }
 import ./controls
 import ./records
 import ./rules/happenings { watch_tick }
-import ./rules/market { delivery_of }
+import ./rules/market { bell_seconds, delivery_of }
+import ./rules/orders { Order, Week }
 import ./rules/ride { Ride }
 import ./rules/ticks { tick_seconds }
 import ./sounds
@@ -13,11 +14,18 @@ import ./rules/road { Road, Track }
 // After a stall that's longer than this, the ride loses time rather than leaping ahead.
 const longest_frame_seconds = 0.25
 
-pub type Phase = choosing | riding | paused | at_market
+pub type Phase = choosing | in_book | riding | paused | at_market
 
 pub var phase = Phase.choosing
 pub var ride = Ride(Road(:lane))
 pub var shouts = Exclamations()
+
+// This is none in an ordinary ride.
+pub var order: Order? = none
+pub live bell = @order.map(taken => taken.bell()) else bell_seconds
+
+// The book lies open at this week.
+pub var week: Week = 1
 
 // She can't steer until she rolls, so meanwhile the road shows which track she has picked.
 pub live marked_track: Track? = {
@@ -32,6 +40,19 @@ pub fn look_down(road: Road) {
 }
 
 pub fn set_off(road: Road) {
+  @order = none
+  begin(road)
+}
+
+pub fn take_order(taken: Order) {
+  if not records.book.is_open(taken.week) { return }
+  @order = taken
+  begin(taken.road())
+}
+
+pub fn start_again() { begin(@ride.road) }
+
+fn begin(road: Road) {
   look_down(road)
   controls.reset()
   Speaker.wake()
@@ -49,8 +70,14 @@ pub fn resume() {
 }
 
 pub fn go_back_to_dairy() {
-  look_down(@ride.road)
+  look_down(Road(@ride.road.country))
   @phase = :choosing
+}
+
+pub fn open_book(at: Week) {
+  look_down(@ride.road)
+  @week = at
+  @phase = :in_book
 }
 
 task run_ride {
@@ -68,12 +95,16 @@ task run_ride {
   }
 
   @phase = :at_market
-  records.enter(@ride.road.country, delivery_of(@ride))
+  if @order is some(order) {
+    records.enter_order(order, delivery_of(@ride))
+  } else {
+    records.enter(@ride.road.country, delivery_of(@ride))
+  }
 }
 
 fn tick() {
-  asked = controls.current
-  for happening in watch_tick(edit @ride, asked) {
+  (asked, bell_at) = (controls.current, @bell)
+  for happening in watch_tick(edit @ride, asked, bell: bell_at) {
     @shouts.react(happening, @ride.ticks)
     sounds.play(happening)
   }

@@ -1,5 +1,7 @@
 // Helpers for the tests that play the game in a tab.
+import json
 import test_tabs { BrowserTab, becomes_true, css, open_tab, wait }
+import ./rules/book { Book }
 
 // Four frames a second is the fewest at which the ride keeps time.
 pub fn start_ride(road: Str = "Dairy Lane") -> BrowserTab {
@@ -7,6 +9,26 @@ pub fn start_ride(road: Str = "Dairy Lane") -> BrowserTab {
   tab.set_frame_rate(4)
   tab.click("Ride {road}")
   wait(500ms)
+  tab
+}
+
+// Opens the order book, in a browser that has saved this one if it's given.
+pub fn open_book(saved: Book? = none) -> BrowserTab {
+  tab = open_tab("/")
+  tab.set_frame_rate(4)
+  if saved is some(book) { tab.store(:local, "book", json.encode(book)) }
+  tab.click("Open the order book")
+  tab
+}
+
+pub fn take_order(tab: BrowserTab, day: Str) {
+  tab.click("Ride {day}’s order")
+  wait(500ms)
+}
+
+pub fn start_order(day: Str) -> BrowserTab {
+  tab = open_book()
+  take_order(tab, day)
   tab
 }
 

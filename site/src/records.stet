@@ -1,7 +1,9 @@
-// The browser remembers the best results on each road.
+// The browser remembers the best results on each road, and the order book.
 import storage
 import ./rules/best { Best }
+import ./rules/book { Book }
 import ./rules/market { Delivery, Rosette }
+import ./rules/orders { Order }
 import ./rules/road { Country }
 
 live saved = storage.slot("bests", Map<Text, Best>())
@@ -13,4 +15,11 @@ pub fn best_on(country: Country) -> Best? { @saved.value.get(country.name) }
 
 pub fn enter(country: Country, delivery: Delivery) {
   @saved.change(bests => bests.get_or_insert(country.name, Best {}).add(delivery))
+}
+
+live saved_book = storage.slot("book", Book())
+pub live book = @saved_book.value
+
+pub fn enter_order(order: Order, delivery: Delivery) {
+  @saved_book.change(newest => newest.enter(order, delivery))
 }

@@ -1,6 +1,7 @@
 // A map of the whole road, so that the player can plan which track to take.
 import ../rules/ride { Ride }
-import ../rules/road { Road, track_count }
+import ../rules/road { Road, Track, track_count }
+import ../rules/surface { patch_length }
 import ./palette { surface_color }
 import ./pen { Pen }
 
@@ -16,6 +17,29 @@ pub fn draw_map(pen: Pen, road: Road) {
       pen.box(x, y, width.ceil(), row_height - 2.0, surface_color(patch))
     }
   }
+}
+
+// The same map, for a screen reader.
+pub fn describe_map(road: Road) -> Text {
+  var description = "A map of {road.country.title}."
+  for track, name in ["Top", "Middle", "Bottom"] {
+    description.add(" {name} track: {describe_bumps(road, track)}.")
+  }
+
+  description
+}
+
+fn describe_bumps(road: Road, track: Track) -> Text {
+  patches = road.patches(track)
+  var stretches = List<Text>(), start = 0
+  for index, patch in patches {
+    if patches.get(index + 1) == patch { continue }
+    (from, to) = (F64(start) * patch_length, F64(index + 1) * patch_length)
+    if patch != :smooth { stretches.push("{patch.name} {from.to_fixed(0)} to {to.to_fixed(0)} m") }
+    start = index + 1
+  }
+
+  stretches.join(", ")
 }
 
 pub fn draw_progress(pen: Pen, ride: Ride) {

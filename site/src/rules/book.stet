@@ -55,4 +55,8 @@ pub fn Book.is_open(self, week: Week) -> Bool {
   week == 1 or @stamps_in(week - 1) >= stamps_to_open_week
 }
 
+pub fn Book.latest_open_week(self) -> Week {
+  weeks.last_where(week => @is_open(week)) else panic("week 1 is always open")
+}
+
 pub fn Book.is_full(self) -> Bool { weeks.all(week => @stamps_in(week) == Day.all.size) }

@@ -19,7 +19,11 @@ pub type Happening =
 const softest_thump = 0.2
 
 // Passes one tick of the ride, and says what happened in it.
-pub fn watch_tick(edit ride: Ride, controls: Controls) -> List<Happening> {
+pub fn watch_tick(
+  edit ride: Ride,
+  controls: Controls,
+  bell: Int = bell_seconds,
+) -> List<Happening> {
   (stage, eggs, seconds) = (ride.jar.cream.stage, ride.eggs.whole, ride.seconds())
   (distance, was_rising) = (ride.bicycle.distance, ride.jar.velocity.y > 0.0)
   ride.tick(controls)
@@ -31,7 +35,7 @@ pub fn watch_tick(edit ride: Ride, controls: Controls) -> List<Happening> {
   if ride.knock.length() > softest_thump { happened.push(:thump(ride.knock.length())) }
   if ride.jar.cream.stage != stage { happened.push(:new_stage(ride.jar.cream.stage)) }
   if ride.eggs.whole != eggs { happened.push(:broken_egg) }
-  if seconds < bell_seconds <= ride.seconds() { happened.push(:bell) }
+  if seconds < bell <= ride.seconds() { happened.push(:bell) }
   happened
 }
 

@@ -1,6 +1,7 @@
 import ./bicycle { Lean }
 import ./market { delivery_of }
 import ./ticks { ticks_per_second }
+import ./orders { Order }
 import ./road { Road }
 
 fn story_of(lean: Lean) -> List<Happening> {
@@ -39,4 +40,17 @@ test "the bell rings in the very tick in which the tip is lost" {
 
   expect ride.ticks == 60 * ticks_per_second
   expect tip == 5 and delivery_of(ride).tip_pence() == 0
+}
+
+test "an order's bell rings once, in the very tick in which she becomes late" {
+  order = Order { week: each(1, 4), day: :friday }
+  var ride = Ride(order.road()), rings = 0
+  while not ride.has_arrived() {
+    happened =
+      watch_tick(edit ride, Controls { is_pedaling: true, lean: :back }, bell: order.bell())
+    if happened.has(:bell) { rings += 1 }
+    expect rings == (if order.is_met(:bell, delivery_of(ride)) { 0 } else { 1 })
+  }
+
+  expect rings == 1 and ride.seconds() > 60
 }

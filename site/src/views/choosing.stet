@@ -22,6 +22,10 @@ pub view Choosing() {
     for country in Country.all { <RoadChoice road={Road(country)}/> }
     <SurfaceLegend/>
     if not records.rosettes_won.is_empty() { <RosetteLegend rosettes={records.rosettes_won}/> }
+    <button class="primary to-book" on.click={game.open_book(records.book.latest_open_week())}>
+      <Icon name={icons.book_open}/>
+      "Open the order book"
+    </button>
   </section>
 }
 

@@ -6,6 +6,7 @@ import ../records
 import ../rules/market { Delivery, Rosette, delivery_of, pounds }
 import ./canvas { Canvas }
 import ./ride_trace { RideTrace }
+import ./way_back { WayBack }
 
 pub view MarketDay() {
   live delivery = delivery_of(game.ride)
@@ -32,8 +33,8 @@ pub view MarketDay() {
       }
       <Rosettes delivery={@delivery}/>
       <footer>
-        <button class="primary" on.click={game.set_off(game.ride.road)}>"Ride again"</button>
-        <button on.click={game.go_back_to_dairy()}>"Choose a road"</button>
+        <button class="primary" on.click={game.start_again()}>"Ride again"</button>
+        <WayBack/>
       </footer>
     </section>
     <RideTrace/>

@@ -3,6 +3,7 @@ import widgets/dialog
 import widgets/shortcuts
 import ../commands
 import ../game
+import ./way_back { WayBack }
 
 pub view Paused() {
   <dialog.Dialog aria-label="Paused" on.close={game.resume()} on.keydown={press_key(event)}>
@@ -15,8 +16,8 @@ pub view Paused() {
     </ul>
     <div class="keys-only"><shortcuts.Sheet commands={commands.available_in(game.phase)}/></div>
     <footer class="row">
-      <button on.click={game.go_back_to_dairy()}>"Choose a road"</button>
-      <button on.click={game.set_off(game.ride.road)}>"Start again"</button>
+      <WayBack/>
+      <button on.click={game.start_again()}>"Start again"</button>
       <button class="primary" autofocus on.click={game.resume()}>"Ride on"</button>
     </footer>
   </dialog.Dialog>

@@ -3,7 +3,6 @@ import icons { Icon }
 import ../art/route
 import ../controls
 import ../game
-import ../rules/market { bell_seconds }
 import ../sounds
 import ./canvas { Canvas }
 import ./coach { Coach }
@@ -47,7 +46,7 @@ view Tool(label: Str, children: view(), on.press) {
 fn is_second_finger(event: PointerEvent) -> Bool { event.touch and controls.is_any_pad_pressed() }
 
 view Progress() {
-  live to_spare = bell_seconds - game.ride.seconds()
+  live to_spare = game.bell - game.ride.seconds()
 
   <div class="panel progress">
     <p>

@@ -1,0 +1,26 @@
+// An order's terms, in the words that the book, the ride and the receipt all use.
+import ../rules/cream { whole_lump_grams }
+import ../rules/orders { Order, Term, Wanted, wanted_on }
+
+pub fn describe_term(order: Order, term: Term) -> Text {
+  match term {
+    :jar => describe_wanted(wanted_on(order.day))
+    :eggs if order.day.eggs == 0 => "No eggs needed"
+    :eggs => "At least {order.day.eggs} eggs"
+    :bell => "Bell at {order.bell()} s"
+  }
+}
+
+pub fn describe_terms(order: Order) -> Text {
+  Term.all.map(term => describe_term(order, term)).join(" · ")
+}
+
+fn describe_wanted(wanted: Wanted) -> Text {
+  match wanted {
+    :cream(stage) => stage.label
+    :butter(least, most) if least == most => "Butter, {least} g"
+    :butter(least, most) if most < whole_lump_grams => "Butter, {least} to {most} g"
+    :butter(0, _) => "Any butter"
+    :butter(least, _) => "Butter, {least} g or more"
+  }
+}
