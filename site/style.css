@@ -34,6 +34,12 @@ canvas { display: block; }
 
 .panel { border-radius: 16px; background: var(--paper); box-shadow: 0 3px 0 #3b2a2033; }
 
+/* An ordinary ride and an order each have a receipt. */
+.receipt { display: grid; grid-template-columns: 1fr auto; gap: 6px 0; font-variant-numeric: tabular-nums; }
+.receipt :is(dt, dd) { color: var(--ink); font-size: 0.95rem; font-weight: normal; }
+.receipt dd { text-align: end; }
+.receipt .total { padding-top: 6px; border-top: 2px dashed #d9c69c; font: bold 1.5rem var(--font-heading); }
+
 dialog { color: var(--ink); background: var(--paper); }
 dialog h2 { color: var(--red); font-size: 1.6rem; }
 

@@ -3,6 +3,7 @@ import math { tau }
 import ../rules/cream { whole_lump_grams }
 import ../rules/eggs { eggs_packed }
 import ../rules/market { Delivery, Rosette, delivery_of }
+import ../rules/orders { Order }
 import ../rules/ride { Ride }
 import ./buildings
 import ./cargo
@@ -18,20 +19,17 @@ pub table rosette_color(rosette: Rosette) -> Literal {
   :bell   => "#b8382e"
 }
 
-pub fn draw(pen: Pen, ride: Ride, seconds: F64) {
+pub fn draw(pen: Pen, ride: Ride, order: Order?, seconds: F64) {
   delivery = delivery_of(ride)
   colors = palette_of(ride.road)
   scale = min(pen.height / 290.0, pen.width / 460.0)
   pen.wash(colors.sky, colors.haze, pen.height * 0.7)
   pen.place(Placing { x: pen.width / 2.0, y: pen.height - 12.0 * scale, scale }, () => {
     draw_town(pen)
-    buildings.draw_stall(pen, () => draw_customer(pen, pleasure_in(delivery), seconds))
+    buildings.draw_stall(pen, () => draw_customer(pen, pleasure_in(delivery, order), seconds))
     pen.place(Placing { x: -118.0, y: -80.0 }, () => draw_dairy_goods(pen, ride))
     pen.place(Placing { x: 118.0, y: -80.0 }, () => draw_eggs(pen, delivery.eggs))
-    for index, rosette in Rosette.all {
-      spot = Placing { x: F64(index - 1) * 42.0, y: -47.0 }
-      if delivery.wins(rosette) { pen.place(spot, () => draw_rosette(pen, rosette)) }
-    }
+    if order is none { draw_rosettes(pen, delivery) }
   })
 }
 
@@ -56,7 +54,8 @@ fn draw_town(pen: Pen) {
 }
 
 // This is from -1 for a frown to 1 for a beam.
-fn pleasure_in(delivery: Delivery) -> F64 {
+fn pleasure_in(delivery: Delivery, order: Order?) -> F64 {
+  if order is some(taken) { return if taken.is_filled_by(delivery) { 1.0 } else { -0.7 } }
   if delivery.stage != :butter { return -0.7 }
   F64(Rosette.all.count(rosette => delivery.wins(rosette))) / 3.0
 }
@@ -125,6 +124,13 @@ fn draw_slate(pen: Pen, words: Str) {
   pen.box(-54.0, 20.0, 108.0, 34.0, "#6f4c34", corner: 4.0)
   pen.box(-51.0, 23.0, 102.0, 28.0, "#33403c", corner: 2.0)
   pen.write(words, 0.0, 41.0, 12.0, "#fffaf0")
+}
+
+fn draw_rosettes(pen: Pen, delivery: Delivery) {
+  for index, rosette in Rosette.all {
+    spot = Placing { x: F64(index - 1) * 42.0, y: -47.0 }
+    if delivery.wins(rosette) { pen.place(spot, () => draw_rosette(pen, rosette)) }
+  }
 }
 
 fn draw_rosette(pen: Pen, rosette: Rosette) {

@@ -22,11 +22,6 @@ h1, p, dl, dt, dd, ul, li { margin: 0; padding: 0; }
 h1 { color: var(--red); font-size: 1.65rem; font-style: italic; line-height: 1.15; outline: none; }
 .journey, .record { color: var(--faint-ink); }
 
-.receipt { display: grid; grid-template-columns: 1fr auto; gap: 6px 0; font-variant-numeric: tabular-nums; }
-.receipt :is(dt, dd) { color: var(--ink); font-size: 0.95rem; font-weight: normal; }
-.receipt dd { text-align: end; }
-.receipt .total { padding-top: 6px; border-top: 2px dashed #d9c69c; font: bold 1.5rem var(--font-heading); }
-
 .rosettes li { display: flex; align-items: center; gap: 8px; min-height: 26px; color: var(--faint-ink); }
 .rosettes span { display: flex; font-size: 1.2rem; }
 .rosettes .won { color: var(--ink); font-weight: bold; }

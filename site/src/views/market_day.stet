@@ -5,33 +5,35 @@ import ../game
 import ../records
 import ../rules/market { Delivery, Rosette, delivery_of, pounds }
 import ./canvas { Canvas }
+import ./order_results { OrderResults, customers_remark }
 import ./ride_trace { RideTrace }
 import ./way_back { WayBack }
 
 pub view MarketDay() {
   live delivery = delivery_of(game.ride)
+  live remark: Text = if game.order is some(order) {
+    customers_remark(order, @delivery)
+  } else {
+    remark_on(@delivery)
+  }
 
   <article class="panel market">
     <Canvas
       class="stall"
       aria-label="The stall, with the delivery on its counter"
-      on.paint={stall.draw(value.pen, game.ride, value.seconds)}
+      on.paint={stall.draw(value.pen, game.ride, game.order, value.seconds)}
     />
     <section class="results">
       // The focus doesn't go to a button, since the player is probably still holding Space.
-      <h1 tabindex="-1" autofocus>"“{remark_on(@delivery)}”"</h1>
-      <p class="journey">"{game.ride.road.country.title} in {@delivery.seconds} seconds"</p>
-      <Receipt delivery={@delivery}/>
-      if records.best_on(game.ride.road.country) is some(best) {
-        <p class="record">
-          if best.pence > @delivery.total_pence() {
-            "Your best on this road is {pounds(best.pence)}."
-          } else {
-            "That’s your best on this road."
-          }
+      <h1 tabindex="-1" autofocus>"“{@remark}”"</h1>
+      if game.order is some(order) {
+        <p class="journey">
+          "{order.day.customer}, {order.day.title} of week {order.week} · {order.day.country.title}"
         </p>
+        <OrderResults order={order} delivery={@delivery}/>
+      } else {
+        <OrdinaryResults delivery={@delivery}/>
       }
-      <Rosettes delivery={@delivery}/>
       <footer>
         <button class="primary" on.click={game.start_again()}>"Ride again"</button>
         <WayBack/>
@@ -39,6 +41,21 @@ pub view MarketDay() {
     </section>
     <RideTrace/>
   </article>
+}
+
+view OrdinaryResults(delivery: Delivery) {
+  <p class="journey">"{game.ride.road.country.title} in {delivery.seconds} seconds"</p>
+  <Receipt delivery={delivery}/>
+  if records.best_on(game.ride.road.country) is some(best) {
+    <p class="record">
+      if best.pence > delivery.total_pence() {
+        "Your best on this road is {pounds(best.pence)}."
+      } else {
+        "That’s your best on this road."
+      }
+    </p>
+  }
+  <Rosettes delivery={delivery}/>
 }
 
 fn remark_on(delivery: Delivery) -> Text {

@@ -1,0 +1,108 @@
+import test_tabs { BrowserTab, becomes_true, css, open_blank_tab, wait }
+import ../playing { color_in, description_of, hold_to_market, start_order, take_order, text_of }
+import ../rules/book { filling }
+
+fn receipt(tab: BrowserTab) -> List<Text> {
+  tab.texts(css(".terms :is(dt, dd), .receipt :is(dt, dd)"))
+}
+
+fn ride_again(tab: BrowserTab, keys: [Str]) {
+  tab.key_up("space")
+  tab.click("Ride again")
+  wait(500ms)
+  hold_to_market(tab, keys)
+}
+
+test "Monday's order is stamped once, and a miss takes nothing away" with test_tabs {
+  set_time_limit(240s)
+  tab = start_order("Monday")
+  hold_to_market(tab, ["space"])
+  expect text_of(tab, "h1, .journey")
+    == "“Just what my buns were waiting for!” | Baker, Monday of week 1 · Mill Boardwalk"
+  expect receipt(tab).join(" | ")
+    == "Butter, 200 g or more | Butter, 250 g | Met | At least 4 eggs | 5 eggs | Met | "
+      + "Bell at 60 s | 48 s | Met | Order filled | £4.00 | 12 s early at 5p | £0.60 | Total | £4.60"
+  expect text_of(tab, ".breaks").starts_with("An egg broke at")
+
+  // An ordinary ride would have hung two rosettes on the bare wood of the counter.
+  expect tab.count(css(".rosettes")) == 0
+  expect [0.413, 0.587].all(across => color_in(tab, ".stall", across, 0.8) == "#c58642")
+
+  ride_again(tab, ["space"])
+  expect text_of(tab, "dd.total") == "£4.60"
+  ride_again(tab, ["down", "space"])
+  expect receipt(tab).join(" | ")
+    == "Butter, 200 g or more | Butter, 196 g | Missed | At least 4 eggs | 4 eggs | Met | "
+      + "Bell at 60 s | 48 s | Met | Order not filled | £0.00 | Total | £0.00"
+  expect text_of(tab, ".record") == "This order is stamped, and your best pay is £4.60."
+
+  tab.reload()
+  expect description_of(tab, "Ride Mill Boardwalk") == "Loose planks along the river · 225 m."
+  tab.click("Open the order book")
+  expect text_of(tab, ".summary > *, .stamp, .best")
+    == "1 of 6 stamps | Takings £4.60 | Filled | Best £4.60"
+}
+
+test "the same two rides each miss one of Wednesday's terms" with test_tabs {
+  set_time_limit(180s)
+  tab = start_order("Wednesday")
+  hold_to_market(tab, ["space"])
+  expect text_of(tab, ".verdict, dd.total") == "Missed | Met | Met | £0.00"
+  expect text_of(tab, "h1") == "“Too heavy. That won’t fit my wrappers.”"
+  ride_again(tab, ["down", "space"])
+  expect text_of(tab, ".verdict, dd.total") == "Met | Missed | Met | £0.00"
+  tab.click("Back to the book")
+  expect text_of(tab, ".summary > *") == "0 of 6 stamps | Takings £0.00"
+}
+
+test "old records outlast an order, and an ordinary ride stamps nothing" with test_tabs {
+  set_time_limit(180s)
+  old_records = `{"boardwalk":{"pence":760,"rosettes":["butter","bell"]}}`
+  tab = open_blank_tab()
+  tab.store(:local, "bests", old_records)
+  tab.visit("/")
+  tab.set_frame_rate(4)
+  expect text_of(tab, ".best") == "Best £7.60" and tab.count(css(".best [title]")) == 2
+  tab.click("Open the order book")
+  expect tab.count(css(".stamp")) == 0
+
+  // This would win Oak Hollow a record and two rosettes, but it's late for the Squire.
+  take_order(tab, "Saturday")
+  hold_to_market(tab, ["space", "left"])
+  expect text_of(tab, ".verdict") == "Met | Met | Missed"
+  expect tab.stored(:local, "bests") == old_records
+
+  for key in ["space", "left"] { tab.key_up(key) }
+  for button in ["Back to the book", "Choose a road", "Ride Mill Boardwalk"] { tab.click(button) }
+  wait(500ms)
+  expect text_of(tab, "[role=timer]") == "Bell in 60 s"
+  hold_to_market(tab, ["space"])
+  expect text_of(tab, "dd.total") == "£7.60"
+  for button in ["Choose a road", "Open the order book"] { tab.click(button) }
+  expect text_of(tab, ".summary > *") == "0 of 6 stamps | Takings £0.00"
+}
+
+test "a customer is pleased just when the order is filled" (order: Order, delivery: Delivery) {
+  thanks = customers_remark(order, filling(order, 1))
+  expect (customers_remark(order, delivery) == thanks) == order.is_filled_by(delivery)
+}
+
+test "each customer has their own words for each way to miss" {
+  var remarks = Set<Text>()
+  for day in Day.all {
+    order = Order { week: 1, day }
+    good = filling(order, 1)
+    for delivery in [
+      good,
+      Delivery { ..good, stage: :runny, grams: 0 },
+      Delivery { ..good, stage: :butter, grams: 250 },
+      Delivery { ..good, eggs: 0 },
+      Delivery { ..good, seconds: order.bell() },
+    ] {
+      remarks.add(customers_remark(order, delivery))
+    }
+  }
+
+  // Three jars can't be overdone, and Friday can't be short of eggs.
+  expect remarks.size == 6 * 5 - 4
+}
