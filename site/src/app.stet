@@ -24,7 +24,14 @@ view Page() {
     <Canvas
       class="scene"
       aria-label="A rider on {game.ride.road.country.title}, with a jar behind her and eggs in front"
-      on.paint={scene.draw(value.pen, game.ride, game.marked_track, game.shouts, value.seconds)}
+      on.paint={scene.draw(
+        value.pen,
+        game.ride,
+        game.order?.day,
+        game.marked_track,
+        game.shouts,
+        value.seconds,
+      )}
     />
     match game.phase {
       :choosing => <Choosing/>

@@ -35,7 +35,10 @@ fn describe_bumps(road: Road, track: Track) -> Text {
   for index, patch in patches {
     if patches.get(index + 1) == patch { continue }
     (from, to) = (F64(start) * patch_length, F64(index + 1) * patch_length)
-    if patch != :smooth { stretches.push("{patch.name} {from.to_fixed(0)} to {to.to_fixed(0)} m") }
+    if patch != :smooth {
+      stretches.push("{patch.name} {from.to_fixed(0)} to {to.to_fixed(0)} m")
+    }
+
     start = index + 1
   }
 

@@ -1,22 +1,24 @@
 // The whole picture of a ride, from the back to the front.
+import ../rules/orders { Day }
 import ../rules/ride { Ride }
 import ../rules/road { Road, Track }
 import ./buildings
 import ./camera { Camera, following, ground_y }
+import ./customers
 import ./cyclist
 import ./exclamations { Exclamations }
 import ./landscape
 import ./pen { Pen, Placing }
 import ./roadway
-import ./stall
 
-// `seconds` moves the things that have nothing to do with the ride, such as the mill's sails.
-pub fn draw(pen: Pen, ride: Ride, marked: Track?, shouts: Exclamations, seconds: F64) {
+// `day` is the order's, if she has one. `seconds` moves the things that have nothing to do with the
+// ride, such as the mill's sails.
+pub fn draw(pen: Pen, ride: Ride, day: Day?, marked: Track?, shouts: Exclamations, seconds: F64) {
   camera = following(pen.width, pen.height, ride.road, ride.bicycle.distance)
   landscape.draw(pen, camera, ride.road, seconds)
   camera.shoot(pen, () => {
     roadway.draw(pen, camera, ride.road)
-    draw_ends_of_road(pen, camera, ride.road, seconds)
+    draw_ends_of_road(pen, camera, ride.road, day, seconds)
     if marked is some(track) {
       roadway.draw_mark(pen, ride.road, track, ride.bicycle.distance)
     }
@@ -28,14 +30,14 @@ pub fn draw(pen: Pen, ride: Ride, marked: Track?, shouts: Exclamations, seconds:
   })
 }
 
-fn draw_ends_of_road(pen: Pen, camera: Camera, road: Road, seconds: F64) {
+fn draw_ends_of_road(pen: Pen, camera: Camera, road: Road, day: Day?, seconds: F64) {
   if camera.left < 100.0 {
     pen.place(roadside(road, 0.0), () => buildings.draw_dairy(pen))
   }
 
   if camera.right > road.length() * 100.0 {
     pen.place(Placing { ..roadside(road, road.length() + 2.0), scale: 0.75 }, () => {
-      buildings.draw_stall(pen, () => stall.draw_customer(pen, 0.0, seconds))
+      buildings.draw_stall(pen, () => customers.draw(pen, day, 0.0, seconds))
     })
   }
 }

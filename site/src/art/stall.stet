@@ -7,10 +7,10 @@ import ../rules/orders { Order }
 import ../rules/ride { Ride }
 import ./buildings
 import ./cargo
+import ./customers
 import ./palette { palette_of }
-import ./pen { Pen, Placing, ink, jitter }
+import ./pen { Pen, Placing, jitter }
 
-const skin = "#dca47a"
 const wall_colors = ["#f3dfc0", "#e8c4ad", "#d9dcc3"]
 
 pub table rosette_color(rosette: Rosette) -> Literal {
@@ -26,7 +26,10 @@ pub fn draw(pen: Pen, ride: Ride, order: Order?, seconds: F64) {
   pen.wash(colors.sky, colors.haze, pen.height * 0.7)
   pen.place(Placing { x: pen.width / 2.0, y: pen.height - 12.0 * scale, scale }, () => {
     draw_town(pen)
-    buildings.draw_stall(pen, () => draw_customer(pen, pleasure_in(delivery, order), seconds))
+    buildings.draw_stall(
+      pen,
+      () => customers.draw(pen, order?.day, pleasure_in(delivery, order), seconds),
+    )
     pen.place(Placing { x: -118.0, y: -80.0 }, () => draw_dairy_goods(pen, ride))
     pen.place(Placing { x: 118.0, y: -80.0 }, () => draw_eggs(pen, delivery.eggs))
     if order is none { draw_rosettes(pen, delivery) }
@@ -55,30 +58,12 @@ fn draw_town(pen: Pen) {
 
 // This is from -1 for a frown to 1 for a beam.
 fn pleasure_in(delivery: Delivery, order: Order?) -> F64 {
-  if order is some(taken) { return if taken.is_filled_by(delivery) { 1.0 } else { -0.7 } }
+  if order is some(taken) {
+    return if taken.is_filled_by(delivery) { 1.0 } else { -0.7 }
+  }
+
   if delivery.stage != :butter { return -0.7 }
   F64(Rosette.all.count(rosette => delivery.wins(rosette))) / 3.0
-}
-
-pub fn draw_customer(pen: Pen, pleasure: F64, seconds: F64) {
-  pen.fill("M-46-76q-2-58 46-58t46 58z", "#4f7a5a")
-  pen.fill("M-14-134L0-96l14-38z", "#fffaf0")
-  pen.fill("M0-124l-11-6v12l22-12v12z", "#b8382e")
-  pen.place(Placing { y: -154.0, turn: 0.05 * (seconds * 2.0).sin() }, () => {
-    pen.oval(0.0, -4.0, 28.0, 13.0, "#ece7dd")
-    pen.oval(0.0, 0.0, 23.0, 25.0, skin)
-    for side in [-1.0, 1.0] {
-      pen.disc(side * 9.0, -4.0, 2.2, ink)
-      pen.disc(side * 15.0, 5.0, 4.5, "#d9826a")
-      pen.stroke("M{side * 5.0} {-10.0 - 2.0 * pleasure}L{side * 14.0} -11", "#ece7dd", 3.0)
-    }
-
-    pen.stroke("M-8 {16.0 - 2.0 * pleasure}q8 {9.0 * pleasure} 16 0", ink, 2.0)
-    pen.fill("M0 5q-9-2-16 7q10 2 16-3q6 5 16 3q-7-9-16-7z", "#ece7dd")
-    pen.disc(0.0, 2.0, 4.2, "#c98a62")
-    pen.fill("M-21-18a21 22 0 0 1 42 0z", ink)
-    pen.stroke("M-29-18h58", ink, 4.5)
-  })
 }
 
 // Butter is turned out on a dish, and anything else stays in its jar.

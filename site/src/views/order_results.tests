@@ -1,5 +1,7 @@
 import test_tabs { BrowserTab, becomes_true, css, open_blank_tab, wait }
-import ../playing { color_in, description_of, hold_to_market, start_order, take_order, text_of }
+import ../playing {
+  color_in, description_of, hold_to_market, start_order, start_ride, take_order, text_of,
+}
 import ../rules/book { filling }
 
 fn receipt(tab: BrowserTab) -> List<Text> {
@@ -105,4 +107,23 @@ test "each customer has their own words for each way to miss" {
 
   // Three jars can't be overdone, and Friday can't be short of eggs.
   expect remarks.size == 6 * 5 - 4
+}
+
+test "each customer has their own coat and their own hat, unlike the ordinary one's"
+    with test_tabs {
+  set_time_limit(300s)
+  tab = start_ride(road: "Oak Hollow")
+  var coats = Set<Text>(), hats = Set<Text>()
+  for rides in 0..=Day.all.size {
+    hold_to_market(tab, ["space", "right"])
+    coats.add(color_in(tab, ".stall", 0.43, 0.62))
+    hats.add(color_in(tab, ".stall", 0.49, 0.32))
+    day = Day.all.get(rides) else break
+    for key in ["space", "right"] { tab.key_up(key) }
+    tab.reload()
+    tab.click("Open the order book")
+    take_order(tab, day.title)
+  }
+
+  expect coats.size == 7 and hats.size == 7
 }
