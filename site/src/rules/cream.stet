@@ -49,6 +49,10 @@ pub fn Cream.percent_through(self, stage: Stage) -> Int {
 pub fn Cream.butter_grams(self) -> Int {
   claim if @stage == :butter { 100 <= result <= 250 } else { result == 0 }
 
-  if @stage != :butter { return 0 }
-  first_lump_grams + (whole_lump_grams - first_lump_grams) * @percent_through(:butter) / 100
+  if @stage == :butter { lump_grams(@percent_through(:butter)) } else { 0 }
+}
+
+// What the lump weighs when so much of the last stage is behind it.
+pub fn lump_grams(percent: Int) -> Int {
+  first_lump_grams + (whole_lump_grams - first_lump_grams) * percent / 100
 }

@@ -1,4 +1,4 @@
-.gauges { grid-area: top; align-self: start; display: flex; justify-content: space-between; gap: 8px; }
+.gauges { display: flex; justify-content: space-between; gap: 8px; }
 
 .gauge {
   flex: 0 1 340px;
@@ -27,6 +27,8 @@ b { color: var(--red); }
 .stages { display: grid; grid-template-columns: repeat(4, 1fr); gap: 3px; }
 .bar { position: relative; height: 14px; border-radius: 5px; background: var(--parchment); }
 .bar div { height: 100%; border-radius: inherit; background: #f0b81e; }
+/* The frame stands just outside the range, so it shows even when that's a single weight. */
+.wanted { position: absolute; top: -4px; bottom: -4px; outline: 2px solid #2f7040; min-width: 1px; border-radius: 2px; background: #4f8f5540; }
 .bar .needle { background: #4f8f55; }
 .over .needle { background: var(--red); }
 .over { background: #ffe1d6; }

@@ -2,8 +2,9 @@
 import ../art/cargo
 import ../art/pen { Pen, Placing }
 import ../game
-import ../rules/cream { Stage, whole_lump_grams }
+import ../rules/cream { Stage, lump_grams, whole_lump_grams }
 import ../rules/eggs { Jolt, describe_jolt, jolt_limit }
+import ../rules/orders { Wanted, wanted_on }
 import ./canvas { Canvas }
 
 // The limit is three fifths of the way along the gauge.
@@ -24,6 +25,9 @@ view JarGauge() {
         percent = @cream.percent_through(stage)
         <div class="bar" role="progressbar" aria-label={stage.label} aria-valuenow={percent}>
           <div style.width="{percent}%"></div>
+          if game.order is some(order) {
+            <WantedMark wanted={wanted_on(order.day)} stage={stage}/>
+          }
         </div>
       }
     </div>
@@ -35,6 +39,20 @@ view JarGauge() {
       }
     </p>
   </section>
+}
+
+view WantedMark(wanted: Wanted, stage: Stage) {
+  (from, to) = wanted_part(wanted, stage) else return
+
+  <span class="wanted" style.left="{from}%" style.right="{100 - to}%"></span>
+}
+
+// The first and last percent of a stage's bar at which the jar holds what's wanted.
+fn wanted_part(wanted: Wanted, stage: Stage) -> (Int, Int)? {
+  percents = List
+    .filled_by(101, percent => percent)
+    .filter(percent => wanted.doneness_of(stage, lump_grams(percent)) == :just_right)
+  (try percents.first(), try percents.last())
 }
 
 view BasketGauge() {

@@ -1,5 +1,5 @@
 import test_tabs { BrowserTab, becomes_true, css, role, wait }
-import ../playing { color_in, row_of_marker, start_ride, text_of }
+import ../playing { color_in, row_of_marker, open_book, start_ride, take_order, text_of }
 import ../rules/bicycle { Controls }
 import ../rules/ride { Ride }
 import ../rules/road { Road }
@@ -167,4 +167,28 @@ test "the map shows each track's patches, and a key that repeats steers just onc
   tab.key_repeat("up")
   wait(1s)
   expect row_of_marker(tab) == 1
+}
+
+test "the jar's gauge marks what each order wants, and nothing in an ordinary ride" {
+  tab = open_book()
+
+  // The lump weighs 151 g at 34% of its bar, and 200 g at 67%.
+  for (day, label, from, to) in [
+    ("Monday", "Butter", 67.0, 100.0),
+    ("Tuesday", "Whipped cream", 0.0, 100.0),
+    ("Wednesday", "Butter", 34.0, 67.0),
+    ("Thursday", "Thick cream", 0.0, 100.0),
+    ("Friday", "Butter", 0.0, 100.0),
+    ("Saturday", "Butter", 100.0, 100.0),
+  ] {
+    take_order(tab, day)
+    bar = tab.bounding_box(css(".bar[aria-label='{label}']"))
+    mark = tab.bounding_box(css(".wanted"))
+    expect mark.x.is_near(bar.x + bar.width * from / 100.0, 0.1)
+    expect mark.width.is_near(max(bar.width * (to - from) / 100.0, 1.0), 0.1)
+    for button in ["Pause", "Back to the book"] { tab.click(button) }
+  }
+
+  for button in ["Choose a road", "Ride Dairy Lane"] { tab.click(button) }
+  expect tab.count(css(".wanted, .order")) == 0
 }

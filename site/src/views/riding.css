@@ -11,6 +11,10 @@
   user-select: none;
 }
 
+.top { grid-area: top; align-self: start; display: grid; grid-template-columns: minmax(0, 1fr); gap: 8px; }
+.order { justify-self: center; margin: 0; padding: 4px 14px; text-align: center; text-wrap: balance; }
+.order b { color: var(--red); }
+
 .tools { grid-area: top; place-self: start center; display: flex; gap: 8px; }
 .tools button { width: 44px; height: 44px; border-radius: 50%; color: var(--ink); background: var(--paper); }
 
@@ -41,5 +45,6 @@
 
 @media (max-width: 760px), (max-height: 520px) {
   .progress { padding: 4px 10px 6px; font-size: 0.8rem; }
+  .order { padding: 2px 8px; font-size: 0.8rem; line-height: 1.25; }
   .route { height: 24px; margin-top: 0; }
 }

@@ -8,10 +8,16 @@ import ./canvas { Canvas }
 import ./coach { Coach }
 import ./gauges { Gauges }
 import ./pads { Pads }
+import ./terms { describe_terms }
 
 pub view Riding() {
   <div class="riding">
-    <Gauges/>
+    <div class="top">
+      <Gauges/>
+      if game.order is some(order) {
+        <p class="panel order"><b>"{order.day.customer}: "</b>{describe_terms(order)}</p>
+      }
+    </div>
     <Coach/>
     <div class="tools">
       <SoundButton/>
