@@ -1,6 +1,8 @@
 // One line of advice, which teaches the game as it's played.
 import ../game
 import ../rules/cream { whole_lump_grams }
+import ../rules/market { Delivery, delivery_of }
+import ../rules/orders { Order, wanted_on }
 import ../rules/ride { Ride }
 
 // Advice about a broken egg stays up for this many meters.
@@ -10,11 +12,15 @@ const meters_of_regret = 15
 const halfway_back = -0.5
 
 pub view Coach() {
-  <p class="coach" role="status">{advice_for(game.ride)}</p>
+  <p class="coach" role="status">{advice_for(game.ride, order: game.order)}</p>
 }
 
-fn advice_for(ride: Ride) -> Text {
+fn advice_for(ride: Ride, order: Order? = none) -> Text {
   cream = ride.jar.cream
+  if order is some(taken) and why_lost(taken, delivery_of(ride)) is some(reason) {
+    return "{reason} Pause, and start again."
+  }
+
   if ride.ticks == 0 {
     return "Hold the pedal to set off. The clock starts when you do."
   }
@@ -28,6 +34,10 @@ fn advice_for(ride: Ride) -> Text {
     return "Too hard! Lean back ← over big bumps to spare the eggs."
   }
 
+  if order is some(taken) and advice_on_jar(taken, delivery_of(ride)) is some(advice) {
+    return advice
+  }
+
   match cream.stage {
     :runny if cream.percent_through(:runny) < 10 =>
       "Smooth road churns nothing. Steer ↑ ↓ onto the bumps."
@@ -38,6 +48,24 @@ fn advice_for(ride: Ride) -> Text {
       "Butter! Hold on tight, and keep it thumping to gather a full pat."
     :butter => "That’s a full pat. Take the smoothest way to market."
   }
+}
+
+// None of these can be undone, so the order can no longer be filled.
+fn why_lost(order: Order, so_far: Delivery) -> Text? {
+  if order.doneness_of(so_far) == :overdone { return "The jar is overdone for this order." }
+  if not order.is_met(:eggs, so_far) { return "Too few eggs are left for this order." }
+  if not order.is_met(:bell, so_far) { return "The bell has rung for this order." }
+  none
+}
+
+// This is none where an ordinary ride's advice suits the order too.
+fn advice_on_jar(order: Order, so_far: Delivery) -> Text? {
+  if order.is_met(:jar, so_far) { return "That’s the order. Take the smoothest way to market." }
+  if so_far.stage == :butter and wanted_on(order.day) is :butter(least, _) {
+    return "Butter! Hold on tight, and keep it thumping to gather {least} g."
+  }
+
+  none
 }
 
 fn has_just_broken_egg(ride: Ride) -> Bool {

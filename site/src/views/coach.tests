@@ -1,6 +1,7 @@
 import test_tabs { becomes_true, css, wait }
-import ../playing { start_ride, text_of }
+import ../playing { hold_to_market, start_order, start_ride, text_of }
 import ../rules/bicycle { Controls }
+import ../rules/orders { Day }
 import ../rules/riders { skillful }
 import ../rules/road { Road }
 
@@ -99,4 +100,91 @@ test "the last egg has its own line, even if she was leaning back" {
   })
 
   expect leans.size == 6 and leans[5] < -0.5
+}
+
+const thats_the_order = "That’s the order. Take the smoothest way to market."
+const overdone = "The jar is overdone for this order. Pause, and start again."
+const too_few_eggs = "Too few eggs are left for this order. Pause, and start again."
+const too_late = "The bell has rung for this order. Pause, and start again."
+
+test "on Tuesday the cream is whipped, and then overdone, after the bell too" with test_tabs {
+  set_time_limit(120s)
+  tab = start_order("Tuesday")
+  tab.resize(400, 300)
+  expect text_of(tab, "[role=timer]") == "Bell in 55 s"
+  tab.key_down("space")
+  expect becomes_true(50s, () => text_of(tab, ".meters") is "70 m to market" | "69 m to market")
+  expect text_of(tab, ".jar h2, .coach") == "Whipped cream | {thats_the_order}"
+  expect becomes_true(15s, () => text_of(tab, ".coach") != thats_the_order)
+  expect text_of(tab, ".meters") is "35 m to market" | "34 m to market" | "33 m to market"
+  expect text_of(tab, ".coach") == overdone
+  expect becomes_true(15s, () => text_of(tab, "[role=timer]") == "The bell has rung")
+  expect text_of(tab, ".coach") == overdone
+
+  hold_to_market(tab, [])
+  expect text_of(tab, ".brought") == "Butter, 146 g | 6 eggs | 56 s"
+  expect text_of(tab, ".verdict, dd.total") == "Missed | Met | Missed | £0.00"
+}
+
+// Checks the advice all along the road against the owner's words, and returns the lines in order.
+fn ride_order_with_coach(order: Order, choose: fn(Int) -> Controls) -> List<Text> {
+  // The stages count from 0, and butter goes by its weight.
+  (least, most) = [(200, 250), (2, 2), (150, 200), (1, 1), (100, 250), (250, 250)][Int(order.day)]
+  var ride = Ride(order.road()), heard = List<Text>()
+  while not ride.has_arrived() {
+    ride.tick(Controls { ..choose(ride.ticks), is_pedaling: true })
+    if ride.ticks % 20 != 0 { continue }
+    jar = max(Int(ride.jar.cream.stage), ride.jar.cream.butter_grams())
+    ordinary = advice_for(ride)
+    expected: Text = if jar > most {
+      overdone
+    } else if ride.eggs.whole < order.day.eggs {
+      too_few_eggs
+    } else if ride.seconds() >= order.bell() {
+      too_late
+    } else if ordinary.starts_with("Too hard") or ordinary.starts_with("That was the last egg") {
+      ordinary
+    } else if jar >= least {
+      thats_the_order
+    } else {
+      ordinary.replace("a full pat", "{least} g")
+    }
+
+    expect advice_for(ride, order: order) == expected
+    if heard.last() != expected { heard.push(expected) }
+  }
+
+  heard
+}
+
+test "however she rides an order, the coach's lines outrank each other as they should" (
+  order: Order,
+  moves: List<Controls>,
+) {
+  _ = ride_order_with_coach(
+    order,
+    tick => moves.get(tick / 400 % (moves.size + 1)) else Controls {},
+  )
+}
+
+fn heard_on(day: Day, controls: Controls) -> List<Text> {
+  ride_order_with_coach(Order { week: 1, day }, _ => controls)
+}
+
+test "a broken egg's advice interrupts the news that the order is ready" {
+  expect heard_on(:monday, Controls {}).reversed()[..3]
+    == [thats_the_order, lean_back, thats_the_order]
+}
+
+test "an overdone jar outranks too few eggs, and they outrank the bell" {
+  expect heard_on(:thursday, Controls { track: 2 }).reversed()[..2] == [overdone, too_few_eggs]
+  expect heard_on(:tuesday, Controls { lean: :back, track: 2 }).reversed()[..2]
+    == [overdone, too_late]
+
+  // She sits up only once the bell has rung.
+  heard = ride_order_with_coach(Order { week: 1, day: :saturday }, tick => {
+    Controls { lean: if tick < 53 * 240 { :back } else { :forward } }
+  })
+
+  expect heard.reversed()[..2] == [too_few_eggs, too_late]
 }
