@@ -5,6 +5,7 @@ import ../game
 import ../records
 import ../rules/market { Delivery, Rosette, delivery_of, pounds }
 import ./canvas { Canvas }
+import ./full_book { FullBook }
 import ./order_results { OrderResults, customers_remark }
 import ./ride_trace { RideTrace }
 import ./way_back { WayBack }
@@ -18,6 +19,7 @@ pub view MarketDay() {
   }
 
   <article class="panel market">
+    if game.order is some(order) and order.is_filled_by(@delivery) { <FullBook/> }
     <Canvas
       class="stall"
       aria-label="The stall, with the delivery on its counter"

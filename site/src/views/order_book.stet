@@ -8,6 +8,7 @@ import ../rules/book { stamps_to_open_week }
 import ../rules/market { pounds, tip_per_second }
 import ../rules/orders { Day, Order, Week, weeks }
 import ./canvas { Canvas }
+import ./full_book { FullBook }
 import ./legend { SurfaceLegend }
 import ./terms { describe_terms }
 
@@ -17,6 +18,7 @@ pub view OrderBook() {
       <h1 tabindex="-1" autofocus>"The order book"</h1>
       <button on.click={game.go_back_to_dairy()}>"Choose a road"</button>
     </header>
+    <FullBook/>
     <tabs.Tabs
       id="weeks"
       aria-label="Weeks"
