@@ -45,3 +45,13 @@ test "records that can't be read don't stop the game" {
   tab.click("Ride Oak Hollow")
   expect text_of(tab, ".meters") == "180 m to market"
 }
+
+test "a book that can't be read doesn't stop the game, or hide the roads' records" {
+  tab = open_blank_tab()
+  tab.store(:local, "bests", `{"wood": {"pence": 700}}`)
+  tab.store(:local, "book", `{"best_pence": [[{"week": 9, "day": "monday"}, 460]]}`)
+  tab.visit("/")
+  expect text_of(tab, ".best") == "Best £7.00"
+  tab.click("Open the order book")
+  expect text_of(tab, ".summary > *") == "0 of 6 stamps | Takings £0.00"
+}

@@ -1,5 +1,5 @@
 import test_tabs { wait }
-import ./playing { start_ride }
+import ./playing { start_order, start_ride }
 
 data Earplugs {}
 
@@ -26,4 +26,19 @@ test "bumps are heard until the sound is turned off, and it stays off"
   expect tab.is_visible("Turn the sound on")
   tab.press("m")
   expect tab.is_visible("Turn the sound off")
+}
+
+test "an order's bell is heard at the order's time" with test_tabs, Speaker = Earplugs {} {
+  set_time_limit(120s)
+  tab = start_order("Friday")
+  tab.resize(400, 300)
+
+  // She starts the clock, and rolls to a stop before the first bump, so nothing else is heard.
+  tab.key_down("space")
+  wait(500ms)
+  tab.key_up("space")
+  wait(38s)
+  expect Speaker.play.calls.is_empty()
+  wait(1s)
+  expect Speaker.play.calls.size == notes_for(:bell).size
 }
