@@ -18,7 +18,12 @@ pub fn draw(pen: Pen, seconds: F64) {
 
   for flake in 0..48 {
     fall = (jitter(flake, 2) + seconds * (0.15 + 0.2 * jitter(flake, 3))).floor_mod(1.0)
-    spot = Placing { x: pen.width * jitter(flake, 1), y: pen.height * fall, turn: seconds * 2.0 + F64(flake) }
+    spot = Placing {
+      x: pen.width * jitter(flake, 1),
+      y: pen.height * fall,
+      turn: seconds * 2.0 + F64(flake),
+    }
+
     pen.place(spot, () => pen.box(-3.0, -1.5, 6.0, 3.0, confetti_colors[flake % 4]))
   }
 }
