@@ -122,6 +122,7 @@ test "on Tuesday the cream is whipped, and then overdone, after the bell too" wi
   expect text_of(tab, ".coach") == overdone
 
   hold_to_market(tab, [])
+  expect text_of(tab, ".terms dt") == "Whipped cream | All 6 eggs | Bell at 55 s"
   expect text_of(tab, ".brought") == "Butter, 146 g | 6 eggs | 56 s"
   expect text_of(tab, ".verdict, dd.total") == "Missed | Met | Missed | £0.00"
 }

@@ -25,11 +25,11 @@ test "a fresh book has week 1's six orders, and no stamps" {
   ]
   expect Day.all.map(day => description_of(tab, "Ride {day.title}’s order")) == [
     "Butter, 200 g or more · At least 4 eggs · Bell at 60 s Mill Boardwalk, 225 m Pays £4.00",
-    "Whipped cream · At least 6 eggs · Bell at 55 s Dairy Lane, 270 m Pays £5.00",
+    "Whipped cream · All 6 eggs · Bell at 55 s Dairy Lane, 270 m Pays £5.00",
     "Butter, 150 to 200 g · At least 5 eggs · Bell at 52 s Mill Boardwalk, 225 m Pays £6.00",
-    "Thick cream · At least 6 eggs · Bell at 50 s Dairy Lane, 270 m Pays £6.00",
+    "Thick cream · All 6 eggs · Bell at 50 s Dairy Lane, 270 m Pays £6.00",
     "Any butter · No eggs needed · Bell at 39 s Oak Hollow, 180 m Pays £8.00",
-    "Butter, 250 g · At least 6 eggs · Bell at 52 s Oak Hollow, 180 m Pays £10.00",
+    "Butter, 250 g · All 6 eggs · Bell at 52 s Oak Hollow, 180 m Pays £10.00",
   ]
   expect text_of(tab, ".summary > *") == "0 of 6 stamps | Takings £0.00"
   expect tab.attribute(css(".friday .map"), "aria-label")

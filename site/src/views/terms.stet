@@ -1,11 +1,13 @@
 // An order's terms, in the words that the book, the ride and the receipt all use.
 import ../rules/cream { whole_lump_grams }
+import ../rules/eggs { eggs_packed }
 import ../rules/orders { Order, Term, Wanted, wanted_on }
 
 pub fn describe_term(order: Order, term: Term) -> Text {
   match term {
     :jar => describe_wanted(wanted_on(order.day))
     :eggs if order.day.eggs == 0 => "No eggs needed"
+    :eggs if order.day.eggs == eggs_packed => "All {eggs_packed} eggs"
     :eggs => "At least {order.day.eggs} eggs"
     :bell => "Bell at {order.bell()} s"
   }
