@@ -7,7 +7,7 @@ import ./eggs { Eggs, jolt_limit }
 import ./jar { Jar, micrometers_between }
 import ./road { Road, Track }
 import ./ticks { ticks_per_second }
-import ./trace { Sample, Trace }
+import ./trace { Bookmark, Sample, Trace }
 import ./vector { Vector }
 
 pub type Ride {
@@ -35,19 +35,22 @@ pub type Ride {
   claim every method { 0 <= Int(@jar.cream.stage) - Int(old @jar.cream.stage) <= 1 }
   claim every method { @jar.cream.churning >= old @jar.cream.churning }
   claim every method { @jar.cream.butter_grams() >= old @jar.cream.butter_grams() }
+  // Nothing puts the clock back.
+  claim every method { @ticks >= old @ticks }
   // The trace is never ahead of the cream.
   claim every sample in @trace.samples { Int(sample.stage) <= Int(@jar.cream.stage) }
   // An egg breaks only when the basket's own jolt passes the marked limit.
-  claim every method { @eggs.whole == old @eggs.whole or @basket.jolt > jolt_limit }
-  claim every method { is_true_jolt(old @basket, @basket) }
-  claim every method { 0 <= old @eggs.whole - @eggs.whole <= 1 }
+  claim every method { @eggs.whole >= old @eggs.whole or @basket.jolt > jolt_limit }
+  // Going back swaps the basket and its eggs for earlier ones, and is no jolt.
+  claim every method except [go_back_to] { is_true_jolt(old @basket, @basket) }
+  claim every method except [go_back_to] { 0 <= old @eggs.whole - @eggs.whole <= 1 }
   // The needle hides no jolt, and rises only to one that happened.
-  claim every method {
+  claim every method except [go_back_to] {
     @basket.jolt <= @basket.needle <= max(old @basket.needle, @basket.jolt)
   }
   // Nobody loses an egg while the gauge says that all is well.
   claim every method {
-    if @basket.needle <= jolt_limit { @eggs.whole == old @eggs.whole }
+    if @basket.needle <= jolt_limit { @eggs.whole >= old @eggs.whole }
   }
   // The gauge goes on warning long enough to be seen: for half a second after a break, which is
   // until a quarter of a second of the sparing is left.
@@ -120,6 +123,9 @@ pub fn Ride.tick(edit self, controls: Controls) {
     if @eggs.whole < old @eggs.whole { @bicycle.lean } else { old @lean_at_break },
   )
 
+  // Once it has started, the clock counts every tick, wherever she is.
+  claim if old @ticks > 0 { @ticks == old @ticks + 1 }
+
   // The trace tells of just the stages that the cream has reached.
   claim every stage: Stage {
     (@trace.meter_reaching(stage) is not none) == (Int(stage) <= Int(@jar.cream.stage))
@@ -130,7 +136,7 @@ pub fn Ride.tick(edit self, controls: Controls) {
   (load_before, eggs_before) = (@jar.load, @eggs.whole)
 
   @bicycle.roll(@road, controls)
-  if @bicycle.distance > 0.0 { @ticks += 1 }
+  if @ticks > 0 or @bicycle.distance > 0.0 { @ticks += 1 }
   @knock = @jar.shake(@bicycle.rack_acceleration())
   @bicycle.take_knock(@knock)
 
@@ -147,6 +153,54 @@ pub fn Ride.tick(edit self, controls: Controls) {
     hardest_jolt: @basket.jolt,
     eggs_broken: eggs_before - @eggs.whole,
   })
+}
+
+// What a second try puts back, as it was at `ticks`. The jar is no part of it, since the cream
+// never goes back. The basket is, or catching up with the bicycle would jolt it.
+pub type Snapshot {
+  pub readonly ticks: Size,
+  pub readonly bicycle: Bicycle,
+  pub readonly basket: Basket,
+  pub readonly eggs: Eggs,
+  pub readonly lean_at_break: F64,
+  pub readonly bookmark: Bookmark,
+}
+  // These were true of the ride, and have to be again when it goes back.
+  claim if @eggs.settling_ticks > ticks_per_second / 4 { @basket.needle > jolt_limit }
+  claim @eggs.settling_ticks <= @basket.warning_ticks + ticks_per_second / 4
+  claim -0.49 <= @bicycle.across <= 2.49
+
+pub fn Ride.snapshot(self) -> Snapshot {
+  claim result.ticks == @ticks and @is_as_in(result)
+
+  Snapshot {
+    ticks: @ticks,
+    bicycle: @bicycle,
+    basket: @basket,
+    eggs: @eggs,
+    lean_at_break: @lean_at_break,
+    bookmark: @trace.bookmark(),
+  }
+}
+
+pub spec fn Ride.is_as_in(self, snapshot: Snapshot) -> Bool {
+  identical(@bicycle, snapshot.bicycle)
+    and identical(@basket, snapshot.basket)
+    and identical(@eggs, snapshot.eggs)
+    and identical(@lean_at_break, snapshot.lean_at_break)
+}
+
+pub fn Ride.go_back_to(edit self, then: Snapshot) {
+  proved require then.eggs.whole >= @eggs.whole
+
+  claim @is_as_in(then)
+  claim @ticks == old @ticks and identical(@jar, old @jar) and @road == old @road
+
+  @bicycle = then.bicycle
+  @basket = then.basket
+  @eggs = then.eggs
+  @lean_at_break = then.lean_at_break
+  @trace.go_back_to(then.bookmark)
 }
 
 fn Ride.after_tick(self, controls: Controls) -> Ride {

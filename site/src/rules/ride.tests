@@ -188,3 +188,27 @@ test "cream that's churned on one spot has all its stages in the trace" {
 
   expect Stage.all.filter_map(stage => ride.trace.meter_reaching(stage)) == [0, 12, 12, 12]
 }
+
+test "going back to before the cream broke leaves it butter, and the basket feels no extra jolt" {
+  pedal = Controls { is_pedaling: true }
+  var ride = Ride(Road(:boardwalk))
+  while ride.jar.cream.percent_through(:whipped) < 95 { ride.tick(pedal) }
+  var earlier = copy ride
+  while ride.jar.cream.stage != :butter { ride.tick(pedal) }
+  (jar, ticks) = (ride.jar, ride.ticks)
+  ride.go_back_to(earlier.snapshot())
+  expect ride.jar == jar and ride.ticks == ticks and ride.bicycle == earlier.bicycle
+
+  ride.tick(pedal)
+  earlier.tick(pedal)
+  expect ride.basket == earlier.basket
+}
+
+test "the clock runs on even if she goes back to the very start, and stands there" {
+  var ride = Ride(Road(:lane))
+  start = ride.snapshot()
+  for _ in 0..ticks_per_second { ride.tick(Controls { is_pedaling: true }) }
+  ride.go_back_to(start)
+  for _ in 0..ticks_per_second { ride.tick(Controls {}) }
+  expect ride.bicycle.distance == 0.0 and ride.ticks == 2 * ticks_per_second
+}

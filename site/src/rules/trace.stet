@@ -13,12 +13,14 @@ pub data Sample {
   eggs_broken: Int = 0,
 } where eggs_broken == 0 or hardest_jolt > jolt_limit
 
-pub type Trace { pub readonly samples: List<Sample> }
+// `latest_meter` is the last sample's, except while she rides a stretch again.
+pub type Trace { pub readonly samples: List<Sample>, pub readonly latest_meter: Size = 0 }
 
 pub fn Trace.new() -> Trace { Trace { samples: [] } }
 
 // Adds one tick to its meter, which is either the latest or the next.
 pub fn Trace.note(edit self, meter: Size, tick: Sample) {
+  @latest_meter = meter
   if meter >= @samples.size {
     @samples.push(tick)
     return
@@ -31,6 +33,29 @@ pub fn Trace.note(edit self, meter: Size, tick: Sample) {
     hardest_jolt: max(so_far.hardest_jolt, tick.hardest_jolt),
     eggs_broken: so_far.eggs_broken + tick.eggs_broken,
   }
+}
+
+// A place in a trace, which may be partway through a meter. There's no sample before the first
+// tick.
+pub data Bookmark { meter: Size, so_far: Sample? }
+
+pub fn Trace.bookmark(self) -> Bookmark {
+  Bookmark { meter: @latest_meter, so_far: @samples.get(@latest_meter) }
+}
+
+// Forgets the jolts and the breaks since then. The slosh stays, as the churning does, and riding
+// the stretch again notes its surfaces afresh.
+pub fn Trace.go_back_to(edit self, then: Bookmark) {
+  for meter in then.meter..@samples.size {
+    kept = if meter == then.meter { then.so_far } else { none }
+    @samples[meter] = Sample {
+      ..@samples[meter],
+      hardest_jolt: kept?.hardest_jolt else 0,
+      eggs_broken: kept?.eggs_broken else 0,
+    }
+  }
+
+  @latest_meter = then.meter
 }
 
 // A meter keeps only its last stage, and the cream may pass through several in one.

@@ -31,3 +31,24 @@ test "a ride's trace accounts for every meter, every egg and all of the churning
   // Part of one tick's movement is dropped at the end of each stage.
   expect 0 <= samples.sum(sample => sample.slosh) - ride.jar.cream.churning < 20_000
 }
+
+test "going back partway into a meter forgets the later jolts and breaks, and keeps the slosh" {
+  root = Sample { surface: :roots, stage: :runny, slosh: 5, hardest_jolt: 33, eggs_broken: 1 }
+  var trace = Trace()
+  trace.note(0, root)
+  trace.note(1, root)
+  then = trace.bookmark()
+  trace.note(1, Sample { ..root, hardest_jolt: 40 })
+  trace.note(2, Sample { ..root, stage: :thick })
+  trace.go_back_to(then)
+  expect trace.latest_meter == 1 and trace.meters_of_breaks() == [0, 1]
+
+  plank = Sample { surface: :planks, stage: :thick, slosh: 2, hardest_jolt: 12 }
+  trace.note(1, plank)
+  trace.note(2, plank)
+  expect trace.samples == [
+    root,
+    Sample { ..plank, slosh: 12, hardest_jolt: 33, eggs_broken: 1 },
+    Sample { ..plank, slosh: 7 },
+  ]
+}

@@ -70,5 +70,5 @@ fn advice_on_jar(order: Order, so_far: Delivery) -> Text? {
 
 fn has_just_broken_egg(ride: Ride) -> Bool {
   meter = ride.trace.meters_of_breaks().last() else return false
-  ride.trace.samples.size - meter <= meters_of_regret
+  ride.trace.latest_meter - meter < meters_of_regret
 }
