@@ -5,16 +5,18 @@ import ./controls { move_for_key }
 import ./game { Phase }
 import ./sounds
 
-pub type Order = pause | restart | mute
+pub type Order = pause | restart | mute | second_try
 
 const pausing = Command { id: Order.pause, label: "Pause", keys: "p" }
 const restarting = Command { id: Order.restart, label: "Start the road again", keys: "r" }
 const muting = Command { id: Order.mute, label: "Turn the sound off or on", keys: "m" }
+const retrying = Command { id: Order.second_try, label: "Take the second try", keys: "b" }
 
 pub fn available_in(phase: Phase) -> List<Command<Order>> {
   match phase {
     :choosing | :in_book => []
-    :riding | :paused => [pausing, restarting, muting]
+    :riding => [pausing, restarting, muting, retrying]
+    :paused => [pausing, restarting, muting]
     :at_market => [restarting]
   }
 }
@@ -30,7 +32,7 @@ fn order_for(event: KeyEvent, phase: Phase) -> Order? {
   listener.press(KeyEvent { ..event, key: latin_key(event) }, available_in(phase))
 }
 
-// A keyboard for another alphabet has no P, R or M, so its letters go by their place.
+// A keyboard for another alphabet has no B, P, R or M, so its letters go by their place.
 fn latin_key(event: KeyEvent) -> Text {
   place = event.code.strip_prefix("Key") else return event.key
   if event.key.chars.any(is_of_another_alphabet) { unicode.lower(place) } else { event.key }
@@ -48,5 +50,6 @@ pub fn hear(event: KeyEvent) {
     :pause => if game.phase == :paused { game.resume() } else { game.pause() }
     :restart => game.start_again()
     :mute => sounds.toggle()
+    :second_try => game.take_second_try()
   }
 }

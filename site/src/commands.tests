@@ -52,3 +52,15 @@ test "no other key goes by its place" {
     expect order_for(KeyEvent { key, code }, :riding) is none
   }
 }
+
+test "B goes by its letter, or by its place in another alphabet, and works only as she rides" (
+  phase: Phase,
+) {
+  expected = if phase == :riding { Order.second_try } else { none }
+  for (key, code) in [("b", "KeyB"), ("b", "KeyN"), ("и", "KeyB")] {
+    expect order_for(KeyEvent { key, code }, phase) == expected
+  }
+
+  // Dvorak has an X in B's place.
+  expect order_for(KeyEvent { key: "x", code: "KeyB" }, phase) is none
+}

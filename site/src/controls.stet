@@ -52,6 +52,8 @@ pub fn press(holder: Holder, move: Move) {
   if move == :steer_down { @track = min(@track + 1, track_count - 1) }
 }
 
+pub fn pick(picked: Track) { @track = picked }
+
 pub fn release(holder: Holder) { _ = @held.swap_remove(holder) }
 
 pub fn release_all() { @held = Map<Holder, Move>() }

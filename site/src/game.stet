@@ -2,10 +2,9 @@
 import ./art/exclamations { Exclamations }
 import ./controls
 import ./records
-import ./rules/happenings { watch_tick }
 import ./rules/market { bell_seconds, delivery_of }
 import ./rules/orders { Order, Week }
-import ./rules/ride { Ride }
+import ./rules/outing { Outing }
 import ./rules/ticks { tick_seconds }
 import ./sounds
 import ./speaker { Speaker }
@@ -17,7 +16,8 @@ const longest_frame_seconds = 0.25
 pub type Phase = choosing | in_book | riding | paused | at_market
 
 pub var phase = Phase.choosing
-pub var ride = Ride(Road(:lane))
+pub var outing = Outing(Road(:lane))
+pub live ride = @outing.ride
 pub var shouts = Exclamations()
 
 // This is none in an ordinary ride.
@@ -35,7 +35,7 @@ pub live marked_track: Track? = {
 
 // Puts a fresh jar and basket at the start of a road.
 pub fn look_down(road: Road) {
-  @ride = Ride(road)
+  @outing = Outing(road)
   @shouts = Exclamations()
 }
 
@@ -67,6 +67,13 @@ pub fn pause() {
 
 pub fn resume() {
   if @phase == :paused { @phase = :riding }
+}
+
+pub fn take_second_try() {
+  if @phase != :riding { return }
+  track = @outing.take_second_try() else return
+  controls.pick(track)
+  @shouts = Exclamations()
 }
 
 pub fn go_back_to_dairy() {
@@ -104,7 +111,7 @@ task run_ride {
 
 fn tick() {
   (asked, bell_at) = (controls.current, @bell)
-  for happening in watch_tick(edit @ride, asked, bell: bell_at) {
+  for happening in @outing.tick(asked, bell: bell_at) {
     @shouts.react(happening, @ride.ticks)
     sounds.play(happening)
   }

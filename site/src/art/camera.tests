@@ -1,6 +1,6 @@
-import test_tabs { BrowserTab, css, wait }
+import test_tabs { BrowserTab, BoundingBox, css, wait }
 import ../playing { start_ride }
-import ../rules/bicycle { Controls }
+import ../rules/bicycle { Controls, wheelbase }
 import ../rules/ride { Ride }
 import ../rules/ticks { ticks_per_second }
 
@@ -40,6 +40,19 @@ pub fn expect_road_in_sight(tab: BrowserTab, width: Int, height: Int) {
       (_, far_edge) = on_screen(camera, road, F64(meter) + ahead, -0.5)
       (_, near_edge) = on_screen(camera, road, F64(meter) + ahead, 2.5)
       expect covers.all(box => box.y + box.height < far_edge or box.y > near_edge)
+    }
+  }
+}
+
+// The road ahead runs from her front hub to the edge of the screen, whichever way up that is.
+pub fn expect_road_ahead_is_clear(box: BoundingBox, width: Int, height: Int) {
+  road = Road(:wood)
+  for meter in 0..180 {
+    camera = following(F64(width), F64(height), road, F64(meter))
+    for step in 0..100 {
+      distance = F64(meter) + wheelbase + 0.2 * F64(step)
+      (x, far_edge) = on_screen(camera, road, distance, -0.5)
+      expect not (box.x <= x <= box.x + box.width) or box.y + box.height < far_edge
     }
   }
 }

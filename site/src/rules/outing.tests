@@ -100,7 +100,7 @@ test "after two breaks she goes back to before the latest, and the first egg sta
 
   while not outing.ride.has_arrived() { _ = outing.tick(Controls { ..sitting_back, track: 0 }) }
   expect outing.ride.trace.meters_of_breaks() == then.trace.meters_of_breaks()
-  expect then.trace.meters_of_breaks().size == 1
+  expect then.trace.meters_of_breaks() == [152] and then.meters_to_go() == 26
 }
 
 // One tick of a ride, as a slow model remembers it.

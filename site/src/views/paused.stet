@@ -13,6 +13,11 @@ pub view Paused() {
       <li><b>"Steer"</b>" between the three tracks with ↑ and ↓."</li>
       <li><b>"Lean back"</b>" with ← to spare the eggs. It’s slow going."</li>
       <li><b>"Lean forward"</b>" with → to sprint. The basket takes every bump."</li>
+      <li>
+        <b>"Second try"</b>
+        " with B or its button, within three seconds of breaking an egg. Once a ride, it takes her "
+        "back to two seconds before the break. The clock and the jar don’t go back."
+      </li>
     </ul>
     <div class="keys-only"><shortcuts.Sheet commands={commands.available_in(game.phase)}/></div>
     <footer class="row">

@@ -8,6 +8,7 @@ import ./canvas { Canvas }
 import ./coach { Coach }
 import ./gauges { Gauges }
 import ./pads { Pads }
+import ./second_try { SecondTry }
 import ./terms { describe_terms }
 
 pub view Riding() {
@@ -19,6 +20,7 @@ pub view Riding() {
       }
     </div>
     <Coach/>
+    <SecondTry/>
     <div class="tools">
       <SoundButton/>
       <Tool label="Pause" on.press={game.pause()}><Icon name={icons.pause}/></Tool>

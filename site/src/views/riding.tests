@@ -4,8 +4,8 @@ import ../playing { start_order, text_of }
 
 with test_tabs
 
-fn expect_nothing_is_covered(tab: BrowserTab, width: Int, height: Int) {
-  boxes = tab.bounding_boxes(css(".pad, .panel, .coach, .tools"))
+pub fn expect_nothing_is_covered(tab: BrowserTab, width: Int, height: Int) {
+  boxes = tab.bounding_boxes(css(".pad, .panel, .coach, .tools, .second-try"))
   for index, box in boxes {
     expect boxes[..index].all(other => not other.overlaps(box))
     expect 0.0 <= box.x <= F64(width) - box.width and 0.0 <= box.y <= F64(height) - box.height

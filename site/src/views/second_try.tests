@@ -1,0 +1,192 @@
+import test_tabs { BrowserTab, becomes_true, css, role, wait }
+import ../art/camera { expect_road_ahead_is_clear, upright_phones }
+import ../playing { hold_to_market, row_of_marker, start_order, start_ride, text_of }
+import ../rules/bicycle { Controls, Lean }
+import ../rules/outing { two_breaks }
+import ./riding { expect_nothing_is_covered }
+
+with test_tabs
+
+const button = role(:button, "Second try")
+
+fn is_on_offer(tab: BrowserTab) -> Bool { tab.count(css("button.second-try")) == 1 }
+
+fn readings(tab: BrowserTab) -> Text { text_of(tab, ".basket h2, .progress span") }
+
+fn expect_b_does_nothing(tab: BrowserTab) {
+  before = tab.screen()
+  tab.press("b")
+  expect tab.screen() == before
+}
+
+fn shift_weight(tab: BrowserTab, from: Str, to: Str) {
+  tab.key_up(from)
+  tab.key_down(to)
+}
+
+// This returns within a frame of the break.
+fn wait_for_break(tab: BrowserTab) {
+  eggs = text_of(tab, ".basket h2")
+  for _ in 0..60 {
+    wait(250ms)
+    if text_of(tab, ".basket h2") != eggs { return }
+  }
+
+  panic("no egg broke")
+}
+
+// She leans back down Mill Boardwalk, but for a sprint from 150 m until an egg breaks.
+fn break_on_boardwalk() -> BrowserTab {
+  tab = start_ride(road: "Mill Boardwalk")
+  tab.resize(400, 300)
+  for key in ["space", "left"] { tab.key_down(key) }
+  wait(49750ms)
+  expect text_of(tab, ".jar p, .meters") == "250 of 250 g | 75 m to market" and not is_on_offer(tab)
+  expect_b_does_nothing(tab)
+  shift_weight(tab, "left", "right")
+  wait_for_break(tab)
+  expect readings(tab) == "5 eggs | 69 m to market | Bell in 9 s" and tab.is_visible(button)
+  shift_weight(tab, "right", "left")
+  tab
+}
+
+// The first planks of Oak Hollow are soon reached, and break an egg.
+fn break_in_the_wood(tab: BrowserTab) {
+  tab.key_down("space")
+  wait_for_break(tab)
+  tab.key_up("space")
+}
+
+test "B takes her back with her egg and without her seconds, and the delivery counts" {
+  set_time_limit(120s)
+  tab = break_on_boardwalk()
+  wait(1s)
+  tab.press("b")
+  expect readings(tab) == "6 eggs | 77 m to market | Bell in 8 s" and not is_on_offer(tab)
+  expect text_of(tab, ".held") == "Lean back | Pedal hold Space"
+
+  // The last roots can break an egg even as she leans back, so she steers around them.
+  expect becomes_true(20s, () => text_of(tab, ".meters") is "35 m to market" | "34 m to market")
+  hold_to_market(tab, ["up"])
+  expect text_of(tab, ".receipt dt")
+    == "Butter, 250 g at 2p | 6 eggs at 40p | No tip after the bell | Total"
+  expect text_of(tab, "dd.total, .won") == "£7.40 | A full pat of butter | Every egg whole"
+  expect text_of(tab, ".record, .breaks")
+    == "That’s your best on this road. | No jolt passed the limit."
+}
+
+test "another break brings no button, until she starts again" {
+  set_time_limit(120s)
+  tab = break_on_boardwalk()
+  wait(1s)
+  tab.press("b")
+  shift_weight(tab, "left", "right")
+  wait_for_break(tab)
+  expect not is_on_offer(tab)
+  expect_b_does_nothing(tab)
+
+  tab.press("r")
+  for key in ["space", "right"] {
+    tab.key_up(key)
+    tab.key_down(key)
+  }
+
+  wait_for_break(tab)
+  expect tab.is_visible(button)
+}
+
+// The egg broke in the latest frame, so the offer has over two and three quarter seconds left.
+test "the offer ends after three seconds of riding, and a pause keeps it waiting" {
+  set_time_limit(120s)
+  tab = break_on_boardwalk()
+  wait(1s)
+  if each(false, true) {
+    tab.press("p")
+    wait(10s)
+    expect_b_does_nothing(tab)
+    expect tab.has_text(css("dialog li"), "Second try with B or its button, within three seconds")
+    tab.click("Ride on")
+  }
+
+  wait(1750ms)
+  expect tab.is_visible(button)
+  wait(250ms)
+  expect not is_on_offer(tab) and text_of(tab, ".basket h2") == "5 eggs"
+  expect_b_does_nothing(tab)
+}
+
+// Rides Oak Hollow with a finger on the pedal, for the 44 seconds in which two eggs break.
+pub fn play_two_breaks(tab: BrowserTab, after_each_second: fn(Int)) {
+  tab.resize(600, 400)
+  tab.finger_down("Pedal", 20.0, 20.0)
+  var held = Controls {}
+  for second, controls in two_breaks() {
+    if controls.track != held.track {
+      tab.press(if controls.track < held.track { "up" } else { "down" })
+    }
+
+    for (lean, key) in [(Lean.back, "left"), (Lean.forward, "right")] {
+      if held.lean == lean and controls.lean != lean { tab.key_up(key) }
+      if held.lean != lean and controls.lean == lean { tab.key_down(key) }
+    }
+
+    held = controls
+    wait(1s)
+    after_each_second(second + 1)
+  }
+}
+
+test "a second finger takes her back to before the latest break, onto the track that she had" {
+  set_time_limit(120s)
+  tab = start_ride(road: "Oak Hollow")
+  play_two_breaks(tab, _ => {})
+  expect readings(tab) == "4 eggs | 12 m to market | Bell in 16 s"
+  expect row_of_marker(tab, length: 180.0) == 2
+  tab.finger_down(button, 20.0, 20.0, finger: 2)
+  tab.finger_up(finger: 2)
+  expect readings(tab) == "5 eggs | 26 m to market | Bell in 16 s"
+  expect text_of(tab, ".held") == "Pedal hold Space"
+
+  tab.key_down("left")
+  wait(1s)
+  expect row_of_marker(tab, length: 180.0) == 0
+  hold_to_market(tab, [])
+  expect text_of(tab, ".breaks") == "An egg broke at 152 m."
+}
+
+test "a click takes it too, and so does a tap alone, or one that outlasts the pedal's finger" {
+  set_time_limit(120s)
+  tab = start_ride(road: "Oak Hollow")
+  tab.resize(600, 400)
+  break_in_the_wood(tab)
+  match each(0..3) {
+    0 => tab.click(button)
+    1 => tab.tap(button)
+    else => {
+      tab.finger_down("Pedal", 20.0, 20.0)
+      tab.finger_down(button, 20.0, 20.0, finger: 2)
+      tab.finger_up()
+      tab.finger_up(finger: 2)
+    }
+  }
+
+  expect text_of(tab, ".basket h2") == "6 eggs" and not is_on_offer(tab)
+
+  // The keys are still heard, though the button has gone with the focus.
+  tab.key_down("left")
+  expect text_of(tab, ".held") == "Lean back"
+}
+
+test "the button covers neither the road ahead nor anything else, on any screen" {
+  set_time_limit(120s)
+  tab = if each(false, true) { start_order("Saturday") } else { start_ride(road: "Oak Hollow") }
+  break_in_the_wood(tab)
+  wide = [(1280, 800), (1280, 640), (1024, 540), (800, 1000), (932, 430), (740, 360), (568, 320)]
+  for (width, height) in upright_phones[..] + wide {
+    tab.resize(width, height)
+    box = tab.bounding_box(button)
+    expect box.height >= 44.0
+    expect_nothing_is_covered(tab, width, height)
+    expect_road_ahead_is_clear(box, width, height)
+  }
+}
