@@ -1,7 +1,11 @@
-// The button for a second try, while one is on offer.
+// The button for a second try while one is on offer, and then a notice that she has been taken
+// back.
 import icons { Icon }
 import widgets/shortcuts
 import ../game
+import ../rules/ticks { ticks_per_second }
+
+const ticks_of_notice = ticks_per_second * 3 / 2
 
 pub view SecondTry() {
   // A browser makes no click of a tap if another finger was down during any of it. Hearing a tap
@@ -17,5 +21,8 @@ pub view SecondTry() {
       "Second try"
       <span class="keys-only" aria-hidden="true"><shortcuts.KeyCaps keys="b"/></span>
     </button>
+  }
+  if game.outing.taken_at is some(then) and game.ride.ticks - then < ticks_of_notice {
+    <p class="second-try" role="alert"><Icon name={icons.rewind}/>"Taken back!"</p>
   }
 }

@@ -64,6 +64,10 @@ test "B takes her back with her egg and without her seconds, and the delivery co
   tab.press("b")
   expect readings(tab) == "6 eggs | 77 m to market | Bell in 8 s" and not is_on_offer(tab)
   expect text_of(tab, ".held") == "Lean back | Pedal hold Space"
+  wait(1250ms)
+  expect text_of(tab, ".riding [role=alert]") == "Taken back!"
+  wait(500ms)
+  expect not tab.is_visible("Taken back!")
 
   // The last roots can break an egg even as she leans back, so she steers around them.
   expect becomes_true(20s, () => text_of(tab, ".meters") is "35 m to market" | "34 m to market")
@@ -177,16 +181,22 @@ test "a click takes it too, and so does a tap alone, or one that outlasts the pe
   expect text_of(tab, ".held") == "Lean back"
 }
 
-test "the button covers neither the road ahead nor anything else, on any screen" {
-  set_time_limit(120s)
-  tab = if each(false, true) { start_order("Saturday") } else { start_ride(road: "Oak Hollow") }
-  break_in_the_wood(tab)
+fn expect_it_covers_nothing(tab: BrowserTab) {
   wide = [(1280, 800), (1280, 640), (1024, 540), (800, 1000), (932, 430), (740, 360), (568, 320)]
   for (width, height) in upright_phones[..] + wide {
     tab.resize(width, height)
-    box = tab.bounding_box(button)
+    box = tab.bounding_box(css(".second-try"))
     expect box.height >= 44.0
     expect_nothing_is_covered(tab, width, height)
     expect_road_ahead_is_clear(box, width, height)
   }
+}
+
+test "neither the button nor the notice covers the road ahead or anything else, on any screen" {
+  set_time_limit(180s)
+  tab = if each(false, true) { start_order("Saturday") } else { start_ride(road: "Oak Hollow") }
+  break_in_the_wood(tab)
+  expect_it_covers_nothing(tab)
+  tab.press("b")
+  expect_it_covers_nothing(tab)
 }
