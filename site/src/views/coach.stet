@@ -1,7 +1,7 @@
 // One line of advice, which teaches the game as it's played.
 import ../game
 import ../rules/cream { whole_lump_grams }
-import ../rules/market { Delivery, delivery_of }
+import ../rules/market { Delivery, EggCount, delivery_of }
 import ../rules/orders { Order, wanted_on }
 import ../rules/ride { Ride }
 
@@ -12,11 +12,20 @@ const meters_of_regret = 15
 const halfway_back = -0.5
 
 pub view Coach() {
-  <p class="coach" role="status">{advice_for(game.ride, order: game.order)}</p>
+  live eggs_on_offer = game.outing.offer()?.snapshot.eggs.whole
+
+  <p class="coach" role="status">
+    {advice_for(game.ride, order: game.order, eggs_on_offer: @eggs_on_offer)}
+  </p>
 }
 
-fn advice_for(ride: Ride, order: Order? = none) -> Text {
+// `eggs_on_offer` is how many she'd have after a second try, if one is on offer.
+fn advice_for(ride: Ride, order: Order? = none, eggs_on_offer: EggCount? = none) -> Text {
   cream = ride.jar.cream
+  if order is some(taken) and eggs_on_offer is some(eggs) {
+    if is_saved_by(eggs, taken, delivery_of(ride)) { return "Too few eggs! Take your second try." }
+  }
+
   if order is some(taken) and why_lost(taken, delivery_of(ride)) is some(reason) {
     return "{reason} Pause, and start again."
   }
@@ -50,7 +59,12 @@ fn advice_for(ride: Ride, order: Order? = none) -> Text {
   }
 }
 
-// None of these can be undone, so the order can no longer be filled.
+// A second try brings back eggs, but neither the jar nor the clock.
+fn is_saved_by(eggs: EggCount, order: Order, so_far: Delivery) -> Bool {
+  not order.is_met(:eggs, so_far) and why_lost(order, Delivery { ..so_far, eggs }) is none
+}
+
+// Any of these means that the order can't be filled by riding on.
 fn why_lost(order: Order, so_far: Delivery) -> Text? {
   if order.doneness_of(so_far) == :overdone { return "The jar is overdone for this order." }
   if not order.is_met(:eggs, so_far) { return "Too few eggs are left for this order." }

@@ -2,8 +2,10 @@ import test_tabs { becomes_true, css, wait }
 import ../playing { hold_to_market, start_order, start_ride, text_of }
 import ../rules/bicycle { Controls }
 import ../rules/orders { Day }
+import ../rules/outing { Outing }
 import ../rules/riders { skillful }
 import ../rules/road { Road }
+import ./second_try { play_two_breaks }
 
 const lean_back = "Too hard! Lean back ← over big bumps to spare the eggs."
 const steer_around = "Too hard, even leaning back! Steer ↑ ↓ around the biggest bumps."
@@ -188,4 +190,66 @@ test "an overdone jar outranks too few eggs, and they outrank the bell" {
   })
 
   expect heard.reversed()[..2] == [too_few_eggs, too_late]
+}
+
+const take_it = "Too few eggs! Take your second try."
+
+test "the coach suggests the second try that saves Saturday's order" with test_tabs {
+  set_time_limit(120s)
+  tab = start_order("Saturday")
+  tab.resize(400, 300)
+  expect text_of(tab, ".order") == "Squire’s cook: Butter, 250 g · All 6 eggs · Bell at 52 s"
+  for key in ["down", "space", "left"] { tab.key_down(key) }
+  wait(49750ms)
+  expect text_of(tab, ".coach, .meters") == "{thats_the_order} | 44 m to market"
+  tab.key_up("left")
+  tab.key_down("right")
+  wait(250ms)
+  expect text_of(tab, ".basket h2, .coach, .meters") == "5 eggs | {take_it} | 43 m to market"
+  tab.press("b")
+  expect text_of(tab, ".basket h2, .coach, .meters")
+    == "6 eggs | {thats_the_order} | 50 m to market"
+}
+
+test "a second try that leaves too few eggs is on offer, but isn't suggested" with test_tabs {
+  set_time_limit(120s)
+  tab = start_order("Saturday")
+  play_two_breaks(tab, second => {
+    if second < 40 { return }
+    expect text_of(tab, ".coach") == (if second <= 42 { take_it } else { too_few_eggs })
+    expect tab.count(css("button.second-try")) == 1
+  })
+}
+
+test "a second try is suggested only in place of too few eggs, before the bell, and if it's enough" (
+  order: Order,
+  moves: List<Controls>,
+) {
+  var outing = Outing(order.road())
+  while not outing.ride.has_arrived() {
+    move = moves.get(outing.ride.ticks / 400 % (moves.size + 1)) else Controls {}
+    _ = outing.tick(Controls { ..move, is_pedaling: true })
+    if outing.ride.ticks % 20 != 0 { continue }
+    eggs = outing.offer()?.snapshot.eggs.whole else continue
+    usual = advice_for(outing.ride, order: order)
+    helps =
+      usual == too_few_eggs and eggs >= order.day.eggs and outing.ride.seconds() < order.bell()
+    expect advice_for(outing.ride, order: order, eggs_on_offer: eggs)
+      == (if helps { take_it } else { usual })
+  }
+}
+
+test "no second try is suggested for an overdone jar, or once the bell rings" {
+  var ride = Ride(Road(:wood))
+  while ride.seconds() < 52 {
+    if ride.eggs.whole < 6 {
+      expect advice_for(ride, order: Order { week: 1, day: :saturday }, eggs_on_offer: 6) == take_it
+    }
+
+    ride.tick(Controls { is_pedaling: ride.bicycle.distance < 150.0 })
+  }
+
+  expect [Day.saturday, Day.thursday].map(day => {
+    advice_for(ride, order: Order { week: 1, day }, eggs_on_offer: 6)
+  }) == [too_few_eggs, overdone]
 }

@@ -26,6 +26,11 @@ test "Monday's order is stamped once, and a miss takes nothing away" with test_t
       + "Bell at 60 s | 48 s | Met | Order filled | £4.00 | 12 s early at 5p | £0.60 | Total | £4.60"
   expect text_of(tab, ".breaks").starts_with("An egg broke at")
 
+  // She ignored her second try, and it's too late now.
+  at_the_stall = tab.screen()
+  tab.press("b")
+  expect tab.screen() == at_the_stall
+
   // An ordinary ride would have hung two rosettes on the bare wood of the counter.
   expect tab.count(css(".rosettes")) == 0
   expect [0.413, 0.587].all(across => color_in(tab, ".stall", across, 0.8) == "#c58642")
