@@ -24,6 +24,10 @@ pub fn watch_tick(
   controls: Controls,
   bell: Int = bell_seconds,
 ) -> List<Happening> {
+  claim if (old ride).after_tick(controls) returns plain { identical(ride, plain) }
+  claim ride.ticks == old ride.ticks + 1 or ride.ticks == old ride.ticks == 0
+  claim ride.eggs.whole <= old ride.eggs.whole
+
   (stage, eggs, seconds) = (ride.jar.cream.stage, ride.eggs.whole, ride.seconds())
   (distance, was_rising) = (ride.bicycle.distance, ride.jar.velocity.y > 0.0)
   ride.tick(controls)

@@ -196,6 +196,9 @@ pub fn Ride.go_back_to(edit self, then: Snapshot) {
   claim @is_as_in(then)
   claim @ticks == old @ticks and identical(@jar, old @jar) and @road == old @road
 
+  // The trace still tells of all the churning, and of each stage.
+  claim @trace.is_churned_like(old @trace)
+
   @bicycle = then.bicycle
   @basket = then.basket
   @eggs = then.eggs
@@ -203,7 +206,7 @@ pub fn Ride.go_back_to(edit self, then: Snapshot) {
   @trace.go_back_to(then.bookmark)
 }
 
-fn Ride.after_tick(self, controls: Controls) -> Ride {
+pub fn Ride.after_tick(self, controls: Controls) -> Ride {
   var ride = self
   ride.tick(controls)
   ride

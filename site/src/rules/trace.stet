@@ -43,9 +43,17 @@ pub fn Trace.bookmark(self) -> Bookmark {
   Bookmark { meter: @latest_meter, so_far: @samples.get(@latest_meter) }
 }
 
+pub spec fn Trace.is_churned_like(self, other: Trace) -> Bool {
+  @samples.size == other.samples.size and every meter, sample in @samples {
+    sample.slosh == other.samples[meter].slosh and sample.stage == other.samples[meter].stage
+  }
+}
+
 // Forgets the jolts and the breaks since then. The slosh stays, as the churning does, and riding
 // the stretch again notes its surfaces afresh.
 pub fn Trace.go_back_to(edit self, then: Bookmark) {
+  claim @is_churned_like(old self)
+
   for meter in then.meter..@samples.size {
     kept = if meter == then.meter { then.so_far } else { none }
     @samples[meter] = Sample {

@@ -15,8 +15,8 @@ pub view Paused() {
       <li><b>"Lean forward"</b>" with → to sprint. The basket takes every bump."</li>
       <li>
         <b>"Second try"</b>
-        " with B or its button, within three seconds of breaking an egg. Once a ride, it takes her "
-        "back to two seconds before the break. The clock and the jar don’t go back."
+        " with B or its button, within 3 s of breaking an egg. Once a ride, she goes back to 2 s "
+        "before the break, but the clock and the jar don’t."
       </li>
     </ul>
     <div class="keys-only"><shortcuts.Sheet commands={commands.available_in(game.phase)}/></div>

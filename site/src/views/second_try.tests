@@ -50,7 +50,7 @@ fn break_on_boardwalk() -> BrowserTab {
   tab
 }
 
-// The first planks of Oak Hollow are soon reached, and break an egg.
+// The first roots of Oak Hollow are soon reached, and break an egg.
 fn break_in_the_wood(tab: BrowserTab) {
   tab.key_down("space")
   wait_for_break(tab)
@@ -108,7 +108,7 @@ test "the offer ends after three seconds of riding, and a pause keeps it waiting
     tab.press("p")
     wait(10s)
     expect_b_does_nothing(tab)
-    expect tab.has_text(css("dialog li"), "Second try with B or its button, within three seconds")
+    expect tab.has_text(css("dialog li"), "Second try with B or its button, within 3 s")
     tab.click("Ride on")
   }
 
