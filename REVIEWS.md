@@ -33,3 +33,34 @@ Two bugs, both on touch screens. None was found in the rules, the pay or the sec
 - Forty random rides on the three roads, with pauses and double presses of B. None had a second offer, won back time, turned the cream back, broke an egg with the needle under the limit, or had a trace that disagreed with its eggs.
 - Steady riding on every order but the Mondays, with 90 timings of each lean and 60 of the first steer. Without B, none was filled.
 - An order's ride on 84 sizes of window, and a reload after a stamp. Two tabs at once weren't tried again.
+
+## 2027-01-08, a second look, of 4738649
+
+The code is the same as above, so those two bugs and three questions still stand. This review looked where that one didn't, and found one small bug, in the stall's layout. None was found in the rules, the pay or the saved book. It's all from the built page in Chromium, unless it says otherwise.
+
+### Bug
+
+**3. Turning a tablet at the stall, or widening the window, pushes the buttons and the trace off the screen.**
+
+- Input: at 768 by 954, an upright tablet, hold Space and → down Oak Hollow. At the stall, turn to 1024 by 698.
+- Right answer: the screen that she gets by arriving at 1024 by 698. There the picture is 410 pixels high, and both buttons and the whole trace are in sight. The brief has the stall show its results above the trace, and the window's earlier size shouldn't matter.
+- What it did: the picture becomes 705 pixels high, nearly half of it empty sky, and stays so. Only 9 pixels of the buttons show, and none of the trace. Scrolling reaches them, and nothing is lost.
+- Widening a half-screen window from 768 by 730 to 1536 by 730 makes the picture 822 pixels high, and hides the slates too. Turning a phone from 390 by 664 is fine.
+
+### For the owner to decide
+
+4. **Should the stall ignore a tap that was meant for a pad?** On most of the upright phones tried, its buttons appear where the pads were, and work while it's still fading in. At 390 by 664, ride Oak Hollow by the pedal, and tap the lower Steer pad's place 0.2 s after she arrives. That presses "Ride again", so the stall lasts under 0.3 s, and its receipt and trace can't be got back. The pedal's lower third is "Choose a road". The record is still saved, and a finger that was down before she arrived presses nothing.
+5. **Should the gauges show in a high-contrast theme?** With forced colors, the jolt's bar, its needle, the limit's mark, the jar's four bars and the legend's swatches all vanish, and the wanted range is a frame around nothing. The words remain, such as "Jolt 1.5 G" and "Limit 3.0 G". The brief asks for a marked limit, but names no such theme.
+6. **Should the coach tell her to spare eggs that the order doesn't need?** On week 1's Friday, which says "No eggs needed" and has the earliest bell, hold Space and →. For 6 s the coach says "Too hard! Lean back ← over big bumps to spare the eggs", and leaning back is slow going. README.md allows that.
+
+### What else was tried
+
+- All 24 orders, filled by keys from an empty book, one of them on a later attempt. Each week opened at its fourth stamp, the takings added up to £162.35, and the celebration came with the last stamp and survived a reload.
+- Two tabs that each filled an order, a worse ride after a stamp, storage cleared in mid-ride, leaving the page and coming back, and ten minutes standing in the road.
+- The ticket's cases 3 and 7 on other rides: an offer that ends at 3 s, and breaks too far apart for a second try to save the order.
+- Sound, measured but not heard, over a whole ride in real time. It didn't clip, and played nothing while it was off. The clock kept real time, even with the processor slowed six times.
+- The keys after a click on the scenery, the sound's button, Pause and the second try's button. Double taps between screens, and dark mode.
+- Every screen on 17 sizes of window. "Whipped cream" spills a little from its gauge at 320 wide. With the browser's text at 150%, so does "Limit 3.0 G" on wide screens, and the stall can scroll sideways.
+- In the rules alone, 1,260 stops with a lump in the jar, on all 21 roads, holding a lean or rocking. The lump always died away, and broke no egg.
+
+Still not tried: a real phone or tablet, a screen reader, or another browser.
