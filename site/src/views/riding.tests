@@ -1,4 +1,4 @@
-import test_tabs { BrowserTab, css }
+import test_tabs { BrowserTab, becomes_true, css }
 import ../art/camera { expect_road_in_sight, upright_phones }
 import ../playing { start_order, text_of }
 
@@ -25,4 +25,28 @@ test "an order's terms stay in sight on any screen, and hide nothing" {
     expect_nothing_is_covered(tab, width, height)
     expect_road_in_sight(tab, width, height)
   }
+}
+
+fn expect_short_screens_show_it_all(tab: BrowserTab) {
+  short = [(360, 512), (320, 454), (412, 500), (360, 521), (480, 320), (568, 320)]
+  for (width, height) in short {
+    tab.resize(width, height)
+    expect_nothing_is_covered(tab, width, height)
+    expect tab.bounding_box(css(".route")).width >= 120.0
+    expect tab.bounding_box(css(".order span", text: "Butter, 250 g")).height < 20.0
+  }
+}
+
+test "a short screen has room for Saturday's ride, before and after its second try runs out" {
+  set_time_limit(120s)
+  tab = start_order("Saturday")
+  tab.resize(480, 320)
+  tab.key_down("space")
+  expect becomes_true(15s, () => tab.is_visible("Too few eggs! Take your second try."))
+  expect tab.is_visible(css("button.second-try"))
+  expect_short_screens_show_it_all(tab)
+  tab.key_up("space")
+  lost = "Too few eggs are left for this order. Pause, and start again."
+  expect becomes_true(15s, () => tab.is_visible(lost))
+  expect_short_screens_show_it_all(tab)
 }
