@@ -1,12 +1,20 @@
 // Helpers for the tests that play the game in a tab.
 import json
-import test_tabs { BrowserTab, becomes_true, css, open_tab, wait }
+import random
+import test_tabs { BrowserTab, BoundingBox, becomes_true, css, open_blank_tab, wait }
 import ./rules/book { Book }
 
 // Four frames a second is the fewest at which the ride keeps time.
-pub fn start_ride(road: Str = "Dairy Lane") -> BrowserTab {
-  tab = open_tab("/")
+pub fn open_game(has_touch: Bool = false) -> BrowserTab {
+  tab = open_blank_tab()
+  if has_touch { tab.add_touch_screen() }
+  tab.visit("/")
   tab.set_frame_rate(4)
+  tab
+}
+
+pub fn start_ride(road: Str = "Dairy Lane", has_touch: Bool = false) -> BrowserTab {
+  tab = open_game(has_touch: has_touch)
   tab.click("Ride {road}")
   wait(500ms)
   tab
@@ -14,8 +22,7 @@ pub fn start_ride(road: Str = "Dairy Lane") -> BrowserTab {
 
 // Opens the order book, in a browser that has saved this one if it's given.
 pub fn open_book(saved: Book? = none) -> BrowserTab {
-  tab = open_tab("/")
-  tab.set_frame_rate(4)
+  tab = open_game()
   if saved is some(book) { tab.store(:local, "book", json.encode(book)) }
   tab.click("Open the order book")
   tab
@@ -61,4 +68,22 @@ pub fn hold_to_market(tab: BrowserTab, keys: [Str]) {
   expect becomes_true(100s, () => tab.count(css(".market")) == 1)
   tab.resize(1280, 800)
   wait(500ms)
+}
+
+// Windows from the smallest up: those on each side of a size at which the layout changes, and some
+// that are drawn at random.
+pub fn every_window() -> List<(Int, Int)> {
+  var windows = List<(Int, Int)>(), rng = random.new(1)
+  for width in [320, 399, 400, 454, 479, 480, 640, 760, 761, 840, 841, 1280] {
+    for height in [320, 454, 520, 521, 639, 640, 700, width, width + 1] {
+      windows.push((width, height))
+    }
+  }
+
+  for _ in 0..40 { windows.push((320 + rng.below(1100), 320 + rng.below(800))) }
+  windows.filter(((width, height)) => width >= 480 or height >= 454)
+}
+
+pub fn is_in_window(box: BoundingBox, width: Int, height: Int) -> Bool {
+  0.0 <= box.x <= F64(width) - box.width and 0.0 <= box.y <= F64(height) - box.height
 }

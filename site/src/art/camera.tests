@@ -1,7 +1,9 @@
+import random
 import test_tabs { BrowserTab, BoundingBox, css, wait }
 import ../playing { start_ride }
-import ../rules/bicycle { Controls, wheelbase }
+import ../rules/bicycle { Controls, Lean, wheelbase }
 import ../rules/ride { Ride }
+import ../rules/riders { all_roads }
 import ../rules/ticks { ticks_per_second }
 
 // The front tire reaches 1.48 m beyond the rear hub.
@@ -41,6 +43,57 @@ pub fn expect_road_in_sight(tab: BrowserTab, width: Int, height: Int) {
       (_, near_edge) = on_screen(camera, road, F64(meter) + ahead, 2.5)
       expect covers.all(box => box.y + box.height < far_edge or box.y > near_edge)
     }
+  }
+}
+
+// In centimeters from her rear hub, and from the middle of the road 2 m ahead of it.
+const riders_reach = BoundingBox { x: -120.0, y: -308.0, width: 325.0, height: 396.0 }
+
+// These are the edges of her hat as she leans back and forward, the jar, the basket and the tires.
+const riders_outline = [
+  (20.0, -201.0), (65.0, -201.0), (112.0, -196.0), (-50.0, -140.0), (152.0, -112.0), (148.0, -33.0),
+  (0.0, 1.0), (115.0, 1.0),
+]
+
+fn expect_within_reach(ride: Ride) {
+  (road, bicycle) = (ride.road, ride.bicycle)
+  rear = ground_y(road, bicycle.distance, bicycle.across)
+    - 100.0 * max(bicycle.rear.height, bicycle.rear.ground)
+  front = ground_y(road, bicycle.distance + wheelbase, bicycle.across)
+    - 100.0 * max(bicycle.front.height, bicycle.front.ground)
+  turn = (front - rear).atan2(wheelbase * 100.0)
+  drop = rear - ground_y(road, bicycle.distance + 2.0, 1.0)
+  for (x, y) in riders_outline {
+    expect 0.0 < x * turn.cos() - y * turn.sin() - riders_reach.x < riders_reach.width
+    expect 0.0 < drop + x * turn.sin() + y * turn.cos() - riders_reach.y < riders_reach.height
+  }
+}
+
+test "a rider who steers and leans at random stays within her reach, on every road" {
+  set_time_limit(120s)
+  var rng = random.new(1)
+  for road in all_roads {
+    var ride = Ride(road), controls = Controls {}
+    while not ride.has_arrived() {
+      if ride.ticks % ticks_per_second == 0 {
+        controls = Controls { is_pedaling: true, lean: Lean.all[rng.below(3)], track: rng.below(3) }
+      }
+
+      ride.tick(controls)
+      expect_within_reach(ride)
+    }
+  }
+}
+
+// The part of the screen that she can be in, on any track, hill or bump.
+pub fn riders_box(width: Int, height: Int) -> BoundingBox {
+  road = Road(:wood)
+  camera = following(F64(width), F64(height), road, 0.0)
+  BoundingBox {
+    x: on_screen(camera, road, 0.0, 1.0).0 + riders_reach.x * camera.scale,
+    y: on_screen(camera, road, 2.0, 1.0).1 + riders_reach.y * camera.scale,
+    width: riders_reach.width * camera.scale,
+    height: riders_reach.height * camera.scale,
   }
 }
 

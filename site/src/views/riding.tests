@@ -1,14 +1,15 @@
-import test_tabs { BrowserTab, becomes_true, css }
-import ../art/camera { expect_road_in_sight, upright_phones }
-import ../playing { start_order, text_of }
+import test_tabs { BrowserTab, BoundingBox, becomes_true, css }
+import ../art/camera { expect_road_in_sight, riders_box, upright_phones }
+import ../playing { every_window, is_in_window, open_game, start_order, take_order, text_of }
 
 with test_tabs
 
 pub fn expect_nothing_is_covered(tab: BrowserTab, width: Int, height: Int) {
   boxes = tab.bounding_boxes(css(".pad, .panel, .coach, .tools, .second-try"))
+  rider = riders_box(width, height)
   for index, box in boxes {
     expect boxes[..index].all(other => not other.overlaps(box))
-    expect 0.0 <= box.x <= F64(width) - box.width and 0.0 <= box.y <= F64(height) - box.height
+    expect is_in_window(box, width, height) and not box.overlaps(rider)
   }
 }
 
@@ -49,4 +50,38 @@ test "a short screen has room for Saturday's ride, before and after its second t
   lost = "Too few eggs are left for this order. Pause, and start again."
   expect becomes_true(15s, () => tab.is_visible(lost))
   expect_short_screens_show_it_all(tab)
+}
+
+// Returns the rider's part of each window.
+fn expect_every_window_shows_it_all(tab: BrowserTab) -> List<BoundingBox> {
+  var riders = List<BoundingBox>()
+  for (width, height) in every_window() {
+    tab.resize(width, height)
+    expect_nothing_is_covered(tab, width, height)
+    if height > width { expect_road_in_sight(tab, width, height) }
+    expect not tab.overflows_horizontally(css(".panel, .gauge h2, .panel p, .coach, button"))
+    expect tab.bounding_boxes(css("button")).all(box => min(box.width, box.height) >= 44.0)
+    expect tab.bounding_box(css(".route")).width >= 120.0
+    riders.push(riders_box(width, height))
+  }
+
+  tab.resize(400, 300)
+  riders
+}
+
+// Monday has the longest terms, and this ride brings the longest advice and the longest readings.
+test "in every window, a ride is whole and clear of the rider, and its words don't move her" {
+  set_time_limit(300s)
+  tab = open_game(has_touch: each(false, true))
+  tab.click("Open the order book")
+  take_order(tab, "Monday")
+  tab.resize(400, 300)
+  tab.key_down("space")
+  expect becomes_true(60s, () => tab.has_text(css(".coach"), "It’s thickening."))
+  riders = expect_every_window_shows_it_all(tab)
+
+  tab.key_down("right")
+  expect becomes_true(60s, () => text_of(tab, ".jar h2") == "Whipped cream")
+  tab.key_up("space")
+  expect riders == expect_every_window_shows_it_all(tab)
 }

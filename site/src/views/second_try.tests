@@ -1,6 +1,6 @@
 import test_tabs { BrowserTab, becomes_true, css, role, wait }
 import ../art/camera { expect_road_ahead_is_clear, upright_phones }
-import ../playing { hold_to_market, row_of_marker, start_order, start_ride, text_of }
+import ../playing { every_window, hold_to_market, row_of_marker, start_order, start_ride, text_of }
 import ../rules/bicycle { Controls, Lean }
 import ../rules/outing { two_breaks }
 import ./riding { expect_nothing_is_covered }
@@ -183,7 +183,7 @@ test "a click takes it too, and so does a tap alone, or one that outlasts the pe
 
 fn expect_it_covers_nothing(tab: BrowserTab) {
   wide = [(1280, 800), (1280, 640), (1024, 540), (800, 1000), (932, 430), (740, 360), (568, 320)]
-  for (width, height) in upright_phones[..] + wide {
+  for (width, height) in upright_phones[..] + wide + every_window() {
     tab.resize(width, height)
     box = tab.bounding_box(css(".second-try"))
     expect box.height >= 44.0
