@@ -1,4 +1,5 @@
 // Butter by Bicycle: ride a jar of cream to market over the roughest road you dare.
+import page
 import ./art/scene
 import ./commands
 import ./controls
@@ -26,6 +27,7 @@ view Page() {
       aria-label="A rider on {game.ride.road.country.title}, with a jar behind her and eggs in front"
       on.paint={scene.draw(
         value.pen,
+        page.rect(".clearing"),
         game.ride,
         game.order?.day,
         game.marked_track,

@@ -1,36 +1,53 @@
 // Which part of the world is on the screen. The world is drawn in centimeters, with y pointing
 // down.
+import page { Rect }
 import ../rules/road { Road }
 import ./pen { Pen, Placing }
 
 // How much lower on the screen each track is than the one behind it.
 pub const track_depth = 46.0
 
-// `scale` is in pixels to the centimeter.
-pub data Camera { left: F64, top: F64, right: F64, bottom: F64, scale: F64 }
+// `scale` is in pixels to the centimeter, and `road_level` is how far down the screen the road is.
+pub data Camera { left: F64, top: F64, right: F64, bottom: F64, scale: F64, road_level: F64 }
 
 // An upright screen is this wide, which leaves a little over 7 m beyond the front wheel.
 const upright_width = 960.0
 const upright_room_behind = 94.0
 
-// On an upright screen, the map and the pads need this many pixels below the middle of the road.
-const room_for_thumbs = 245.0
+// How far the rider gets above and below the middle of the road, on any track and in any bounce.
+const reach_above = 310.0
+const reach_below = 90.0
 
-// The rider stays near the left, so that most of the screen shows what's coming. The screen's size
-// is in pixels.
-pub fn following(screen_width: F64, screen_height: F64, road: Road, distance: F64) -> Camera {
+// An upright screen also keeps its 7 m of road in sight, which can be downhill.
+const upright_reach_below = 120.0
+
+// Only a window that's too small for the game leaves her fewer pixels than this.
+const least_clearing = 100.0
+
+// The rider stays near the left, so that most of the screen shows what's coming. She also stays
+// between the top and the bottom of `clearing`, which a ride's controls leave free, and the scene
+// shrinks if that takes it. The screen's size is in pixels.
+pub fn following(
+  screen_width: F64,
+  screen_height: F64,
+  clearing: Rect?,
+  road: Road,
+  distance: F64,
+) -> Camera {
   is_upright = screen_height > screen_width
   least_width = if is_upright { upright_width } else { 680.0 }
-  scale = min(screen_height / 700.0, screen_width / least_width)
-  (width, height) = (screen_width / scale, screen_height / scale)
-  left = distance * 100.0 - (if is_upright { upright_room_behind } else { width * 0.3 - 110.0 })
-  top = -road.elevation(distance + 2.0) * 100.0 - road_level(width, height, scale) + track_depth
-  Camera { left, top, right: left + width, bottom: top + height, scale }
-}
+  var scale = min(screen_height / 700.0, screen_width / least_width)
+  var level = screen_height * (if is_upright { 0.62 } else { 0.7 })
+  if clearing is some(room) and room.height >= least_clearing {
+    below = if is_upright { upright_reach_below } else { reach_below }
+    scale = min(scale, room.height / (reach_above + below))
+    level = min(max(level, room.y + reach_above * scale), room.y + room.height - below * scale)
+  }
 
-// How far down the screen the road is.
-fn road_level(width: F64, height: F64, scale: F64) -> F64 {
-  if height > width { min(height * 0.62, height - room_for_thumbs / scale) } else { height * 0.7 }
+  (width, height, road_level) = (screen_width / scale, screen_height / scale, level / scale)
+  left = distance * 100.0 - (if is_upright { upright_room_behind } else { width * 0.3 - 110.0 })
+  top = -road.elevation(distance + 2.0) * 100.0 - road_level + track_depth
+  Camera { left, top, right: left + width, bottom: top + height, scale, road_level }
 }
 
 pub fn ground_y(road: Road, distance: F64, across: F64) -> F64 {
@@ -41,8 +58,8 @@ pub fn ground_y(road: Road, distance: F64, across: F64) -> F64 {
 // horizon.
 pub fn Camera.distant(self, pace: F64) -> Camera {
   (left, height) = (@left * pace, @bottom - @top)
-  top = 130.0 - road_level(@right - @left, height, @scale)
-  Camera { left, top, right: left + @right - @left, bottom: top + height, scale: @scale }
+  top = 130.0 - @road_level
+  Camera { ..self, left, top, right: left + @right - @left, bottom: top + height }
 }
 
 pub fn Camera.shoot(self, pen: Pen, draw: fn()) {

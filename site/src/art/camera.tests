@@ -1,5 +1,5 @@
 import random
-import test_tabs { BrowserTab, BoundingBox, css, wait }
+import test_tabs { BrowserTab, BoundingBox, TestColor, css, wait }
 import ../playing { start_ride }
 import ../rules/bicycle { Controls, Lean, wheelbase }
 import ../rules/ride { Ride }
@@ -17,16 +17,23 @@ fn on_screen(camera: Camera, road: Road, distance: F64, across: F64) -> (F64, F6
   ((x - camera.left) * camera.scale, (y - camera.top) * camera.scale)
 }
 
+fn clearing_in(tab: BrowserTab) -> Rect {
+  box = tab.bounding_box(css(".clearing"))
+  Rect { x: box.x, y: box.y, width: box.width, height: box.height }
+}
+
 type Pixels = Int where 200 <= it <= 2000
 
 test "any upright screen shows the jar, and 7 m beyond the front wheel" (
   road: Road,
   width: Pixels,
   extra_height: Pixels,
+  room: Pixels?,
 ) {
   height = width + extra_height - 199
+  clearing = room.map(pixels => Rect { x: 0.0, y: 0.0, width: 0.0, height: F64(pixels - 200) })
   for meter in 0..270 {
-    camera = following(F64(width), F64(height), road, F64(meter))
+    camera = following(F64(width), F64(height), clearing, road, F64(meter))
     expect on_screen(camera, road, F64(meter) - 0.5, 1.0).0 > 0.0
     expect on_screen(camera, road, F64(meter) + last_meter_in_sight, 1.0).0 <= F64(width)
   }
@@ -35,9 +42,9 @@ test "any upright screen shows the jar, and 7 m beyond the front wheel" (
 // Oak Hollow's hills are the steepest, so its tracks go highest and lowest on the screen.
 pub fn expect_road_in_sight(tab: BrowserTab, width: Int, height: Int) {
   covers = tab.bounding_boxes(css(".pad, .panel, .coach, .tools"))
-  road = Road(:wood)
+  (road, clearing) = (Road(:wood), clearing_in(tab))
   for meter in 0..180 {
-    camera = following(F64(width), F64(height), road, F64(meter))
+    camera = following(F64(width), F64(height), clearing, road, F64(meter))
     for ahead in [0.0, 4.0, last_meter_in_sight] {
       (_, far_edge) = on_screen(camera, road, F64(meter) + ahead, -0.5)
       (_, near_edge) = on_screen(camera, road, F64(meter) + ahead, 2.5)
@@ -86,9 +93,9 @@ test "a rider who steers and leans at random stays within her reach, on every ro
 }
 
 // The part of the screen that she can be in, on any track, hill or bump.
-pub fn riders_box(width: Int, height: Int) -> BoundingBox {
+pub fn riders_box(tab: BrowserTab, width: Int, height: Int) -> BoundingBox {
   road = Road(:wood)
-  camera = following(F64(width), F64(height), road, 0.0)
+  camera = following(F64(width), F64(height), clearing_in(tab), road, 0.0)
   BoundingBox {
     x: on_screen(camera, road, 0.0, 1.0).0 + riders_reach.x * camera.scale,
     y: on_screen(camera, road, 2.0, 1.0).1 + riders_reach.y * camera.scale,
@@ -98,10 +105,10 @@ pub fn riders_box(width: Int, height: Int) -> BoundingBox {
 }
 
 // The road ahead runs from her front hub to the edge of the screen, whichever way up that is.
-pub fn expect_road_ahead_is_clear(box: BoundingBox, width: Int, height: Int) {
-  road = Road(:wood)
+pub fn expect_road_ahead_is_clear(tab: BrowserTab, box: BoundingBox, width: Int, height: Int) {
+  (road, clearing) = (Road(:wood), clearing_in(tab))
   for meter in 0..180 {
-    camera = following(F64(width), F64(height), road, F64(meter))
+    camera = following(F64(width), F64(height), clearing, road, F64(meter))
     for step in 0..100 {
       distance = F64(meter) + wheelbase + 0.2 * F64(step)
       (x, far_edge) = on_screen(camera, road, distance, -0.5)
@@ -128,7 +135,7 @@ test "an upright phone draws the cobbles that are 7 m ahead" with test_tabs {
   for _ in 0..2 {
     wait(1250ms)
     for _ in 0..ticks_per_second * 5 / 4 { ride.tick(Controls { is_pedaling: true }) }
-    camera = following(390.0, 800.0, ride.road, ride.bicycle.distance)
+    camera = following(390.0, 800.0, clearing_in(tab), ride.road, ride.bicycle.distance)
     (x, y) = on_screen(camera, ride.road, ride.bicycle.distance + last_meter_in_sight, 2.0)
     color = tab.color_at(css(".scene"), x, y)
     seen.push(color.r - color.b < 10)
@@ -136,4 +143,18 @@ test "an upright phone draws the cobbles that are 7 m ahead" with test_tabs {
 
   expect 12.0 < ride.bicycle.distance + last_meter_in_sight < 15.0
   expect seen == [false, true]
+}
+
+test "where the scene makes way for the controls, the jar is drawn where the camera says"
+    with test_tabs {
+  tab = start_ride()
+  for (width, height) in [(360, 521), (480, 320), (1024, 540)] {
+    tab.resize(width, height)
+    wait(250ms)
+    camera = following(F64(width), F64(height), clearing_in(tab), Road(:lane), 0.0)
+    expect camera != following(F64(width), F64(height), none, Road(:lane), 0.0)
+    (x, y) = on_screen(camera, Road(:lane), -0.22, 1.0)
+    expect tab.color_at(css(".scene"), x, y - 88.0 * camera.scale)
+      == TestColor { r: 255, g: 255, b: 255, a: 255 }
+  }
 }

@@ -1,4 +1,5 @@
 // The whole picture of a ride, from the back to the front.
+import page { Rect }
 import ../rules/orders { Day }
 import ../rules/ride { Ride }
 import ../rules/road { Road, Track }
@@ -13,8 +14,16 @@ import ./roadway
 
 // `day` is the order's, if she has one. `seconds` moves the things that have nothing to do with the
 // ride, such as the mill's sails.
-pub fn draw(pen: Pen, ride: Ride, day: Day?, marked: Track?, shouts: Exclamations, seconds: F64) {
-  camera = following(pen.width, pen.height, ride.road, ride.bicycle.distance)
+pub fn draw(
+  pen: Pen,
+  clearing: Rect?,
+  ride: Ride,
+  day: Day?,
+  marked: Track?,
+  shouts: Exclamations,
+  seconds: F64,
+) {
+  camera = following(pen.width, pen.height, clearing, ride.road, ride.bicycle.distance)
   landscape.draw(pen, camera, ride.road, seconds)
   camera.shoot(pen, () => {
     roadway.draw(pen, camera, ride.road)

@@ -1,14 +1,11 @@
 .coach {
   grid-area: coach;
-  place-self: start center;
-  margin: 0;
+  margin: var(--row-gap) 0 0;
   padding: 8px 20px;
   border-radius: 22px;
   color: var(--paper);
   background: #3b2a20d9;
   font: 1.2rem/1.3 var(--font-heading);
-  text-align: center;
-  text-wrap: balance;
 }
 
 @media (max-width: 760px), (max-height: 520px) {

@@ -14,7 +14,7 @@ const halfway_back = -0.5
 pub view Coach() {
   live eggs_on_offer = game.outing.offer()?.snapshot.eggs.whole
 
-  <p class="coach" role="status">
+  <p class="note coach" role="status">
     {advice_for(game.ride, order: game.order, eggs_on_offer: @eggs_on_offer)}
   </p>
 }

@@ -1,4 +1,4 @@
-.gauges { display: flex; justify-content: space-between; gap: 8px; }
+.gauges { grid-area: top; display: flex; justify-content: space-between; gap: var(--between-gauges); }
 
 .gauge {
   flex: 0 1 340px;
@@ -11,12 +11,15 @@
 
 .close-up { grid-row: 1 / 4; width: 96px; height: 120px; }
 
-h2 { align-self: end; margin: 0; font-size: 1.45rem; font-weight: bold; white-space: nowrap; }
+h2 { align-self: end; margin: 0; font-size: 1.45rem; font-weight: bold; line-height: 0.9; }
 
 p {
   display: flex;
-  justify-content: space-between;
+  flex-wrap: wrap;
+  place-content: start space-between;
+  column-gap: 4px;
   margin: 0;
+  line-height: 1.3;
   color: var(--faint-ink);
   font-variant-numeric: tabular-nums;
   white-space: nowrap;
@@ -36,17 +39,18 @@ b { color: var(--red); }
 .over .limit { background: var(--ink); }
 
 @media (max-width: 760px), (max-height: 520px) {
-  .gauge { flex-basis: 210px; gap: 5px; padding: 6px 8px 6px 5px; }
-  .close-up { width: 48px; height: 60px; }
+  /* Each row has room for two lines, so a gauge keeps its height whatever it reads. */
+  .gauge { flex-basis: 210px; grid-template-rows: 1.7rem auto 1.7rem; gap: 4px 5px; padding: 3px 8px 2px 5px; }
+  .close-up { align-self: center; width: 48px; height: 60px; }
   h2 { font-size: 0.92rem; }
-  p { flex-wrap: wrap; font-size: 0.64rem; }
+  p { font-size: 0.64rem; line-height: 1.2; }
   .bar { height: 9px; }
 }
 
 /* An upright phone has sky to spare, so the close-ups go above their gauges. */
 @media (max-width: 760px) and (min-height: 700px) {
-  .gauge { grid-template: auto / minmax(0, 1fr); padding: 8px 12px; }
+  .gauge { grid-template: auto / minmax(0, 1fr); gap: 7px; padding: 8px 12px; }
   .close-up { grid-row: 1; justify-self: center; width: 72px; height: 86px; }
-  h2 { font-size: 1.05rem; text-align: center; }
-  p { font-size: 0.8rem; }
+  h2 { font-size: min(1.05rem, 4.7vw); text-align: center; }
+  p { font-size: min(0.8rem, 3.4vw); }
 }

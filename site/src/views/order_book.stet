@@ -10,7 +10,7 @@ import ../rules/orders { Day, Order, Week, weeks }
 import ./canvas { Canvas }
 import ./full_book { FullBook }
 import ./legend { SurfaceLegend }
-import ./terms { describe_terms }
+import ./terms { Terms }
 
 pub view OrderBook() {
   <section class="panel book">
@@ -81,7 +81,7 @@ view OrderCard(order: Order) {
     >
       "Ride"
     </button>
-    <p class="terms" id="terms-{day.name}">{describe_terms(order)}</p>
+    <p class="terms" id="terms-{day.name}"><Terms order={order}/></p>
     <p class="pay" id="pay-{day.name}">
       "Pays {pounds(day.price)}"
       if records.book.is_stamped(order) {

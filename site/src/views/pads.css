@@ -35,7 +35,8 @@
 .pedal strong { font: bold 1.5rem var(--font-heading); }
 
 @media (max-height: 520px) {
-  .cross { grid-template: "back up down forward" 50px / 64px 56px 56px 64px; }
-  .pad { padding: 0; font-size: 0.62rem; }
+  .cross { grid-template: "back up down forward" 50px / 8fr minmax(44px, 7fr) minmax(44px, 7fr) 8fr; gap: 4px; }
+  .pad { padding: 0 2px; font-size: 0.62rem; }
   .pedal { height: 50px; }
+  .pedal strong { font-size: min(1.5rem, 3vw + 0.4rem); }
 }

@@ -9,16 +9,16 @@ import ./coach { Coach }
 import ./gauges { Gauges }
 import ./pads { Pads }
 import ./second_try { SecondTry }
-import ./terms { describe_terms }
+import ./terms { Terms }
 
 pub view Riding() {
   <div class="riding">
-    <div class="top">
-      <Gauges/>
-      if game.order is some(order) {
-        <p class="panel order"><b>"{order.day.customer}: "</b>{describe_terms(order)}</p>
-      }
-    </div>
+    // The camera keeps the rider in this part of the screen.
+    <div class="clearing"></div>
+    <Gauges/>
+    if game.order is some(order) {
+      <p class="panel note order"><b>"{order.day.customer}: "</b><Terms order={order}/></p>
+    }
     <Coach/>
     <SecondTry/>
     <div class="tools">

@@ -6,7 +6,7 @@ with test_tabs
 
 pub fn expect_nothing_is_covered(tab: BrowserTab, width: Int, height: Int) {
   boxes = tab.bounding_boxes(css(".pad, .panel, .coach, .tools, .second-try"))
-  rider = riders_box(width, height)
+  rider = riders_box(tab, width, height)
   for index, box in boxes {
     expect boxes[..index].all(other => not other.overlaps(box))
     expect is_in_window(box, width, height) and not box.overlaps(rider)
@@ -62,7 +62,7 @@ fn expect_every_window_shows_it_all(tab: BrowserTab) -> List<BoundingBox> {
     expect not tab.overflows_horizontally(css(".panel, .gauge h2, .panel p, .coach, button"))
     expect tab.bounding_boxes(css("button")).all(box => min(box.width, box.height) >= 44.0)
     expect tab.bounding_box(css(".route")).width >= 120.0
-    riders.push(riders_box(width, height))
+    riders.push(riders_box(tab, width, height))
   }
 
   tab.resize(400, 300)

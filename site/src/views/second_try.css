@@ -3,7 +3,7 @@
   grid-area: coach;
   place-self: start;
   min-height: 44px;
-  margin: 60px 0 0;
+  margin: 68px 0 0;
   padding: 0 12px;
   border-radius: 22px;
   font: bold 1rem var(--font-heading);
@@ -24,10 +24,31 @@ p::before {
 
 @keyframes clear-up { from { opacity: 1; } }
 
-@media (min-width: 761px) and (min-height: 640px) {
-  .second-try { justify-self: center; padding: 0 20px; font-size: 1.3rem; }
+/* Where there's no room for it above the rider, it goes just ahead of her. */
+@media (aspect-ratio < 1) and (max-height: 639px) {
+  .second-try { margin-left: calc(var(--past-rider) - 8px); }
 }
 
-@media (max-height: 520px) {
-  .second-try { grid-area: 2 / 1; margin: 0; }
+@media (max-width: 399px) and (max-height: 639px) {
+  .second-try { padding: 0 10px; font-size: 0.9rem; }
+  .second-try > :global(*) { display: none; }
+}
+
+@media (aspect-ratio >= 1) {
+  .second-try { grid-row-start: terms; margin-top: var(--row-gap); }
+}
+
+/* A wide screen has it in the middle, below the coach, or else between the gauges. */
+@media (min-width: 761px) and (min-height: 521px) {
+  .second-try { grid-area: top; justify-self: center; margin-top: 56px; }
+}
+
+@media (min-width: 761px) and (min-height: 640px) {
+  .second-try {
+    grid-area: coach;
+    margin-top: 84px;
+    padding: 0 20px;
+    font-size: 1.3rem;
+    translate: max(0px, var(--past-rider) - 50vw + 50%);
+  }
 }

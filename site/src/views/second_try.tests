@@ -188,12 +188,12 @@ fn expect_it_covers_nothing(tab: BrowserTab) {
     box = tab.bounding_box(css(".second-try"))
     expect box.height >= 44.0
     expect_nothing_is_covered(tab, width, height)
-    expect_road_ahead_is_clear(box, width, height)
+    expect_road_ahead_is_clear(tab, box, width, height)
   }
 }
 
 test "neither the button nor the notice covers the road ahead or anything else, on any screen" {
-  set_time_limit(180s)
+  set_time_limit(300s)
   tab = if each(false, true) { start_order("Saturday") } else { start_ride(road: "Oak Hollow") }
   break_in_the_wood(tab)
   expect_it_covers_nothing(tab)

@@ -13,8 +13,12 @@ pub fn describe_term(order: Order, term: Term) -> Text {
   }
 }
 
-pub fn describe_terms(order: Order) -> Text {
-  Term.all.map(term => describe_term(order, term)).join(" · ")
+// A line breaks between two terms, and never inside one.
+pub view Terms(order: Order) {
+  for index, term in Term.all key index {
+    if index > 0 { " · " }
+    <span style.white-space="nowrap">{describe_term(order, term)}</span>
+  }
 }
 
 fn describe_wanted(wanted: Wanted) -> Text {
