@@ -1,5 +1,5 @@
-import test_tabs { BrowserTab, css, wait }
-import ../playing { start_ride, text_of }
+import test_tabs { BrowserTab, BoundingBox, css, wait }
+import ../playing { is_in_window, open_game, start_ride, take_order, text_of }
 
 with test_tabs
 
@@ -95,4 +95,41 @@ test "R starts the road again, whether or not it's paused" {
   tab.key_down("space")
   wait(1250ms)
   expect text_of(tab, "[role=timer]") == "Bell in 59 s"
+}
+
+fn pause_saturdays_ride(has_touch: Bool, width: Int, height: Int) -> BrowserTab {
+  tab = open_game(has_touch: has_touch)
+  tab.click("Open the order book")
+  take_order(tab, "Saturday")
+  tab.resize(width, height)
+  if has_touch { tab.tap("Pause") } else { tab.press("p") }
+  tab
+}
+
+fn is_inside(inner: BoundingBox, outer: BoundingBox) -> Bool {
+  outer.x <= inner.x <= outer.x + outer.width - inner.width
+    and outer.y <= inner.y <= outer.y + outer.height - inner.height
+}
+
+fn expect_buttons_in_sight(tab: BrowserTab, width: Int, height: Int) {
+  dialog = tab.bounding_box(css("dialog"))
+  expect is_in_window(dialog, width, height)
+  expect tab.bounding_boxes(css("dialog button")).all(button => is_inside(button, dialog))
+}
+
+test "on a small screen, the pause's buttons are in sight, and its reminder scrolls past them" {
+  (has_touch, width, height) = each((true, 320, 454), (true, 480, 320), (false, 740, 360))
+  tab = pause_saturdays_ride(has_touch, width, height)
+  expect text_of(tab, "dialog button") == "Back to the book | Start again | Ride on"
+  expect_buttons_in_sight(tab, width, height)
+
+  tab.scroll_by(css("dialog"), 0.0, -2000.0)
+  expect_buttons_in_sight(tab, width, height)
+  expect is_inside(tab.bounding_box(css("dialog h2")), tab.bounding_box(css("dialog")))
+
+  tab.scroll_by(css("dialog"), 0.0, 2000.0)
+  expect_buttons_in_sight(tab, width, height)
+  top_of_buttons = tab.bounding_box(css("dialog footer")).y
+  reminder = tab.bounding_boxes(css("dialog li, dialog .keys-only"))
+  expect reminder.all(box => box.y + box.height <= top_of_buttons)
 }
