@@ -1,5 +1,5 @@
 import test_tabs { BrowserTab, BoundingBox, css, wait }
-import ../playing { is_in_window, open_game, start_ride, take_order, text_of }
+import ../playing { every_window, is_in_window, open_game, start_ride, take_order, text_of }
 
 with test_tabs
 
@@ -132,4 +132,13 @@ test "on a small screen, the pause's buttons are in sight, and its reminder scro
   top_of_buttons = tab.bounding_box(css("dialog footer")).y
   reminder = tab.bounding_boxes(css("dialog li, dialog .keys-only"))
   expect reminder.all(box => box.y + box.height <= top_of_buttons)
+}
+
+test "the pause's buttons are in sight in every window, without scrolling" {
+  set_time_limit(300s)
+  tab = pause_saturdays_ride(each(false, true), 1280, 800)
+  for (width, height) in every_window() {
+    tab.resize(width, height)
+    expect_buttons_in_sight(tab, width, height)
+  }
 }
