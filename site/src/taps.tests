@@ -1,6 +1,6 @@
 // Taps on the buttons of a ride, the pause and the stall, on a phone.
-import test_tabs { BrowserTab, css, wait }
-import ./playing { start_ride, text_of }
+import test_tabs { BrowserTab, becomes_true, css, role, wait }
+import ./playing { hold_to_market, start_ride, text_of }
 
 with test_tabs
 
@@ -63,4 +63,103 @@ test "she can ride on with the pedal's finger still down, which then doesn't ped
   tab.finger_move("Pause", 20.0, 20.0, finger: 2)
   tab.finger_up(finger: 2)
   expect not tab.is_visible("Ride on")
+}
+
+// `ground` is a part of the button's screen where another finger can rest.
+table Target  | label: Str           | ground: Str {
+  sound       | "Turn the sound off" | ".jar"
+  pause       | "Pause"              | ".jar"
+  second_try  | "Second try"         | ".jar"
+  ride_on     | "Ride on"            | "dialog h2"
+  start_again | "Start again"        | "dialog h2"
+  leave_pause | "Choose a road"      | "dialog h2"
+  ride_again  | "Ride again"         | ".stall"
+  leave_stall | "Choose a road"      | ".stall"
+}
+
+fn ride_until_it_shows(target: Target) -> BrowserTab {
+  tab = start_on_phone("Oak Hollow")
+  tab.key_down("space")
+  wait(2s)
+  match target {
+    :sound | :pause => {}
+    :second_try => expect becomes_true(15s, () => tab.count(css(".second-try")) == 1)
+    :ride_on | :start_again | :leave_pause => tab.press("p")
+    :ride_again | :leave_stall => {
+      hold_to_market(tab, ["right"])
+      tab.resize(390, 664)
+      wait(1s)
+    }
+  }
+
+  tab
+}
+
+// This tells each button's doing from any other's, and from a second press.
+fn state_of(tab: BrowserTab) -> Text {
+  if tab.count(css(".choosing")) == 1 { return "choosing" }
+  if tab.count(css(".market")) == 1 { return "at the stall" }
+  if tab.count(css("dialog")) == 1 { return "paused" }
+  if tab.is_visible("Turn the sound on") { return "muted" }
+  if tab.is_visible("Taken back!") { return "taken back" }
+  if text_of(tab, ".meters") == "180 m to market" { "at the start" } else { "riding" }
+}
+
+table state_after(target: Target) -> Str {
+  :sound                       => "muted"
+  :pause                       => "paused"
+  :second_try                  => "taken back"
+  :ride_on                     => "riding"
+  :start_again or :ride_again  => "at the start"
+  :leave_pause or :leave_stall => "choosing"
+}
+
+type OtherFinger = absent | resting | lifting | landing | dragging
+
+test "every button takes a tap just once, whatever another finger does" {
+  set_time_limit(300s)
+  (target, other) = (each(Target.all), each(OtherFinger.all))
+  tab = ride_until_it_shows(target)
+  (button, ground) = (role(:button, target.label), css(target.ground))
+  if other is :resting | :lifting | :dragging { tab.finger_down(ground, 20.0, 20.0, finger: 2) }
+  if other == :dragging { tab.finger_move(ground, 20.0, -20.0, finger: 2) }
+  tab.finger_down(button, 20.0, 20.0)
+  if other == :lifting { tab.finger_up(finger: 2) }
+  if other == :landing { tab.finger_down(ground, 20.0, 20.0, finger: 2) }
+
+  // A real finger never keeps quite still.
+  tab.finger_move(button, 23.0, 22.0)
+  tab.finger_up()
+  expect state_of(tab) == state_after(target)
+  if other is :resting | :landing | :dragging { tab.finger_up(finger: 2) }
+  expect state_of(tab) == state_after(target)
+}
+
+test "no button is pressed by a finger that slides onto it or well off it, or is interrupted" {
+  set_time_limit(300s)
+  target = each(Target.all)
+  tab = ride_until_it_shows(target)
+  (button, ground) = (role(:button, target.label), css(target.ground))
+  (before, box) = (state_of(tab), tab.bounding_box(button))
+
+  // For most of them, this is on the next button.
+  aside = if box.x > 100.0 { -30.0 } else { box.width + 30.0 }
+  for has_company in [false, true] {
+    if has_company { tab.finger_down(ground, 40.0, 20.0, finger: 2) }
+    tab.finger_down(ground, 20.0, 20.0)
+    tab.finger_move(button, 20.0, 20.0)
+    tab.finger_up()
+    expect state_of(tab) == before
+
+    for path in [[(aside, 20.0)][..], [(20.0, -40.0)], [(aside, 20.0), (20.0, 20.0)]] {
+      tab.finger_down(button, 20.0, 20.0)
+      for (x, y) in path { tab.finger_move(button, x, y) }
+      tab.finger_up()
+      expect state_of(tab) == before
+    }
+
+    tab.finger_down(button, 20.0, 20.0)
+    tab.cancel_touch()
+    expect state_of(tab) == before
+  }
 }
