@@ -42,8 +42,6 @@ pub fn is_held(move: Move) -> Bool { @held.any((_, other) => other == move) }
 
 pub fn is_down(holder: Holder) -> Bool { @held.has(holder) }
 
-pub fn is_any_pad_pressed() -> Bool { @held.any((holder, _) => holder is :pointer(_)) }
-
 pub fn press(holder: Holder, move: Move) {
   // A key that repeats steers only once.
   if is_down(holder) { return }

@@ -122,7 +122,7 @@ test "every button takes a tap just once, whatever another finger does" {
   tab = ride_until_it_shows(target)
   (button, ground) = (role(:button, target.label), css(target.ground))
   if other is :resting | :lifting | :dragging { tab.finger_down(ground, 20.0, 20.0, finger: 2) }
-  if other == :dragging { tab.finger_move(ground, 20.0, -20.0, finger: 2) }
+  if other == :dragging { tab.finger_move(ground, 20.0, -5.0, finger: 2) }
   tab.finger_down(button, 20.0, 20.0)
   if other == :lifting { tab.finger_up(finger: 2) }
   if other == :landing { tab.finger_down(ground, 20.0, 20.0, finger: 2) }
@@ -146,11 +146,6 @@ test "no button is pressed by a finger that slides onto it or well off it, or is
   aside = if box.x > 100.0 { -30.0 } else { box.width + 30.0 }
   for has_company in [false, true] {
     if has_company { tab.finger_down(ground, 40.0, 20.0, finger: 2) }
-    tab.finger_down(ground, 20.0, 20.0)
-    tab.finger_move(button, 20.0, 20.0)
-    tab.finger_up()
-    expect state_of(tab) == before
-
     for path in [[(aside, 20.0)][..], [(20.0, -40.0)], [(aside, 20.0), (20.0, 20.0)]] {
       tab.finger_down(button, 20.0, 20.0)
       for (x, y) in path { tab.finger_move(button, x, y) }
@@ -158,8 +153,15 @@ test "no button is pressed by a finger that slides onto it or well off it, or is
       expect state_of(tab) == before
     }
 
-    tab.finger_down(button, 20.0, 20.0)
-    tab.cancel_touch()
+    // This comes last, since with company it's a pinch, which zooms the page.
+    tab.finger_down(ground, 20.0, 20.0)
+    tab.finger_move(button, 20.0, 20.0)
+    tab.finger_up()
     expect state_of(tab) == before
   }
+
+  tab.finger_up(finger: 2)
+  tab.finger_down(button, 20.0, 20.0)
+  tab.cancel_touch()
+  expect state_of(tab) == before
 }

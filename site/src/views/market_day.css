@@ -27,7 +27,7 @@ h1 { color: var(--red); font-size: 1.65rem; font-style: italic; line-height: 1.1
 .rosettes .won { color: var(--ink); font-weight: bold; }
 
 footer { display: grid; grid-template-columns: 1fr 1fr; gap: 8px; margin-top: auto; }
-footer button { min-height: 44px; }
+footer :global(button) { min-height: 44px; }
 
 @media (max-width: 760px) {
   .market { grid-template-columns: minmax(0, 1fr); padding: 12px; }

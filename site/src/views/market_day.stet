@@ -8,6 +8,7 @@ import ./canvas { Canvas }
 import ./full_book { FullBook }
 import ./order_results { OrderResults, customers_remark }
 import ./ride_trace { RideTrace }
+import ./tap_button { TapButton }
 import ./way_back { WayBack }
 
 pub view MarketDay() {
@@ -37,7 +38,7 @@ pub view MarketDay() {
         <OrdinaryResults delivery={@delivery}/>
       }
       <footer>
-        <button class="primary" on.click={game.start_again()}>"Ride again"</button>
+        <TapButton class="primary" on.press={game.start_again()}>"Ride again"</TapButton>
         <WayBack/>
       </footer>
     </section>

@@ -3,6 +3,7 @@ import widgets/dialog
 import widgets/shortcuts
 import ../commands
 import ../game
+import ./tap_button { TapButton }
 import ./way_back { WayBack }
 
 pub view Paused() {
@@ -22,8 +23,8 @@ pub view Paused() {
     <div class="keys-only"><shortcuts.Sheet commands={commands.available_in(game.phase)}/></div>
     <footer class="row">
       <WayBack/>
-      <button on.click={game.start_again()}>"Start again"</button>
-      <button class="primary" autofocus on.click={game.resume()}>"Ride on"</button>
+      <TapButton on.press={game.start_again()}>"Start again"</TapButton>
+      <TapButton class="primary" autofocus on.press={game.resume()}>"Ride on"</TapButton>
     </footer>
   </dialog.Dialog>
 }

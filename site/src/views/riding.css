@@ -26,7 +26,7 @@
 .order b { color: var(--red); }
 
 .tools { grid-area: top; place-self: start center; display: flex; gap: 8px; }
-.tools button { width: 44px; height: 44px; border-radius: 50%; color: var(--ink); background: var(--paper); }
+.tools :global(button) { width: 44px; height: 44px; border-radius: 50%; color: var(--ink); background: var(--paper); }
 
 .progress { grid-area: progress; justify-self: center; width: min(100%, 760px); padding: 10px 14px; }
 .route { width: 100%; height: 45px; margin-top: 6px; }

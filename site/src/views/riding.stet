@@ -1,7 +1,6 @@
 // What lies over the scene during a ride.
 import icons { Icon }
 import ../art/route
-import ../controls
 import ../game
 import ../sounds
 import ./canvas { Canvas }
@@ -9,6 +8,7 @@ import ./coach { Coach }
 import ./gauges { Gauges }
 import ./pads { Pads }
 import ./second_try { SecondTry }
+import ./tap_button { TapButton }
 import ./terms { Terms }
 
 pub view Riding() {
@@ -23,7 +23,9 @@ pub view Riding() {
     <SecondTry/>
     <div class="tools">
       <SoundButton/>
-      <Tool label="Pause" on.press={game.pause()}><Icon name={icons.pause}/></Tool>
+      <TapButton class="icon" aria-label="Pause" on.press={game.pause()}>
+        <Icon name={icons.pause}/>
+      </TapButton>
     </div>
     <Progress/>
     <Pads/>
@@ -31,27 +33,14 @@ pub view Riding() {
 }
 
 view SoundButton() {
-  <Tool
-    label={if sounds.is_muted { "Turn the sound on" } else { "Turn the sound off" }}
+  <TapButton
+    class="icon"
+    aria-label={if sounds.is_muted { "Turn the sound on" } else { "Turn the sound off" }}
     on.press={sounds.toggle()}
   >
     <Icon name={if sounds.is_muted { icons.volume_x } else { icons.volume_2 }}/>
-  </Tool>
+  </TapButton>
 }
-
-// A browser makes no click of a tap while another finger is down, as one usually is in a ride.
-view Tool(label: Str, children: view(), on.press) {
-  <button
-    class="icon"
-    aria-label={label}
-    on.click={if not is_second_finger(event) { on.press() }}
-    on.pointerup={if is_second_finger(event) { on.press() }}
-  >
-    children()
-  </button>
-}
-
-fn is_second_finger(event: PointerEvent) -> Bool { event.touch and controls.is_any_pad_pressed() }
 
 view Progress() {
   live to_spare = game.bell - game.ride.seconds()

@@ -4,23 +4,17 @@ import icons { Icon }
 import widgets/shortcuts
 import ../game
 import ../rules/ticks { ticks_per_second }
+import ./tap_button { TapButton }
 
 const ticks_of_notice = ticks_per_second * 3 / 2
 
 pub view SecondTry() {
-  // A browser makes no click of a tap if another finger was down during any of it. Hearing a tap
-  // twice does no harm, since there's only one second try.
   if game.outing.offer() is not none {
-    <button
-      class="primary second-try"
-      aria-keyshortcuts="B"
-      on.click={game.take_second_try()}
-      on.pointerup={if event.touch { game.take_second_try() }}
-    >
+    <TapButton class="primary second-try" aria-keyshortcuts="B" on.press={game.take_second_try()}>
       <Icon name={icons.undo_2}/>
       "Second try"
       <span class="keys-only" aria-hidden="true"><shortcuts.KeyCaps keys="b"/></span>
-    </button>
+    </TapButton>
   }
   if game.outing.taken_at is some(then) and game.ride.ticks - then < ticks_of_notice {
     <p class="second-try" role="alert"><Icon name={icons.rewind}/>"Taken back!"</p>

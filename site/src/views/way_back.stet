@@ -1,10 +1,11 @@
 // A button that leaves a ride for the screen where it was chosen.
 import ../game
+import ./tap_button { TapButton }
 
 pub view WayBack() {
   if game.order is some(order) {
-    <button on.click={game.open_book(order.week)}>"Back to the book"</button>
+    <TapButton on.press={game.open_book(order.week)}>"Back to the book"</TapButton>
   } else {
-    <button on.click={game.go_back_to_dairy()}>"Choose a road"</button>
+    <TapButton on.press={game.go_back_to_dairy()}>"Choose a road"</TapButton>
   }
 }
