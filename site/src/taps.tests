@@ -165,3 +165,54 @@ test "no button is pressed by a finger that slides onto it or well off it, or is
   tab.cancel_touch()
   expect state_of(tab) == before
 }
+
+// A finger holds the pedal down Oak Hollow, and stays down. This returns just as she arrives.
+fn arrive_by_pedal() -> BrowserTab {
+  tab = start_on_phone("Oak Hollow")
+  tab.finger_down("Pedal", 20.0, 20.0)
+
+  // A small window is quicker to draw.
+  tab.resize(400, 300)
+  wait(39s)
+  tab.resize(390, 664)
+  while tab.count(css(".market")) == 0 { wait(10ms) }
+  expect text_of(tab, ".journey, dd.total") == "Oak Hollow in 40 seconds | £4.98"
+  tab
+}
+
+test "a late tap for a pad doesn't throw the results away, and a tap at 1.5 s rides again" {
+  set_time_limit(120s)
+  tab = arrive_by_pedal()
+  if each(true, false) { tab.finger_up() }
+  wait(200ms)
+  tap_with_second_finger(tab, "Ride again")
+  expect state_of(tab) == "at the stall"
+  wait(600ms)
+  tap_with_second_finger(tab, "Choose a road")
+  expect state_of(tab) == "at the stall"
+  wait(100ms)
+  tab.finger_down("Ride again", 20.0, 20.0, finger: 2)
+  wait(300ms)
+  tab.finger_up(finger: 2)
+  expect state_of(tab) == "at the stall"
+  wait(300ms)
+  tap_with_second_finger(tab, "Ride again")
+  expect state_of(tab) == "at the start"
+}
+
+test "the mouse, the keys and a screen reader work at the stall at once, and the best is kept" {
+  set_time_limit(120s)
+  tab = arrive_by_pedal()
+  tab.finger_up()
+  wait(200ms)
+  match each(0..4) {
+    0 => tab.click("Ride again")
+    1 => tab.press("r")
+    2 => tab.press_in("Ride again", "enter")
+    else => tab.fire_event("Ride again", "click")
+  }
+
+  expect state_of(tab) == "at the start"
+  tab.reload()
+  expect text_of(tab, ".best") == "Best £4.98"
+}
