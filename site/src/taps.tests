@@ -1,6 +1,6 @@
 // Taps on the buttons of a ride, the pause and the stall, on a phone.
 import test_tabs { BrowserTab, becomes_true, css, role, wait }
-import ./playing { hold_to_market, start_ride, text_of }
+import ./playing { hold_to_market, start_order, start_ride, text_of }
 
 with test_tabs
 
@@ -215,4 +215,34 @@ test "the mouse, the keys and a screen reader work at the stall at once, and the
   expect state_of(tab) == "at the start"
   tab.reload()
   expect text_of(tab, ".best") == "Best £4.98"
+}
+
+test "at every stall, a touch presses a button only if it begins after the first second" {
+  set_time_limit(300s)
+  is_order = each(false, true)
+  tab = if is_order { start_order("Friday") } else { start_ride(road: "Oak Hollow") }
+  buttons = ["Ride again", if is_order { "Back to the book" } else { "Choose a road" }]
+  for chosen in buttons {
+    tab.resize(400, 300)
+    for key in ["space", "right"] { tab.key_down(key) }
+    expect becomes_true(60s, () => text_of(tab, ".meters") is "1 m to market" | "2 m to market")
+    tab.resize(390, 664)
+    tab.finger_down("Steer down", 20.0, 20.0)
+    while tab.count(css(".market")) == 0 { wait(10ms) }
+    tab.finger_up()
+    for key in ["space", "right"] { tab.key_up(key) }
+
+    // She arrived at most 10 ms ago, so the last of these is before 0.99 s.
+    for gap in [0ms, 245ms, 245ms, 245ms, 245ms] {
+      wait(gap)
+      for button in buttons { tab.tap(button) }
+    }
+
+    tab.finger_down(chosen, 20.0, 20.0)
+    wait(30ms)
+    tab.finger_up()
+    expect state_of(tab) == "at the stall"
+    tab.tap(chosen)
+    expect tab.count(css(".market")) == 0
+  }
 }
