@@ -19,6 +19,13 @@ pub view MarketDay() {
     remark_on(@delivery)
   }
 
+  // The buttons appear where the pads were, so the first touches are probably meant for those.
+  var takes_touch = false
+  task let_thumbs_stop {
+    await sleep(1s)
+    @takes_touch = true
+  }
+
   <article class="panel market">
     if game.order is some(order) and order.is_filled_by(@delivery) { <FullBook/> }
     <Canvas
@@ -38,8 +45,8 @@ pub view MarketDay() {
         <OrdinaryResults delivery={@delivery}/>
       }
       <footer>
-        <TapButton class="primary" on.press={game.start_again()}>"Ride again"</TapButton>
-        <WayBack/>
+        <TapButton class="primary" takes_touch={@takes_touch} on.press={game.start_again()}>"Ride again"</TapButton>
+        <WayBack takes_touch={@takes_touch}/>
       </footer>
     </section>
     <RideTrace/>

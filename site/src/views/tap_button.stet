@@ -7,11 +7,13 @@ import browser
 // A finger that strays more than this many pixels from the button presses nothing.
 const leeway = 16.0
 
-pub view TapButton(on.press, children: view(), ...button) {
+// A touch that begins while `takes_touch` is false presses nothing, however late it's lifted.
+pub view TapButton(takes_touch: Bool = true, on.press, children: view(), ...button) {
   // Each finger that began on the button and hasn't left it, with where the button was then.
   var fingers = Map<Int, DOMRect>()
 
   fn land(element: HTMLButtonElement, event: TouchEvent) {
+    if not takes_touch { return }
     for touch in event.changed_touches {
       if touch.target == element { @fingers[touch.identifier] = element.get_bounding_client_rect() }
     }
