@@ -21,6 +21,14 @@ window.passFrame = async () => {
 };
 """
 
+DECODE = """async png => {
+  const bytes = Uint8Array.from(atob(png), letter => letter.charCodeAt(0));
+  const picture = await createImageBitmap(new Blob([bytes]));
+  const pen = new OffscreenCanvas(picture.width, picture.height).getContext("2d");
+  pen.drawImage(picture, 0, 0);
+  return [...pen.getImageData(0, 0, picture.width, picture.height).data];
+}"""
+
 
 class Tab:
     def __init__(self, commands, replies):
@@ -56,10 +64,7 @@ class Tab:
         self.call("Page.addScriptToEvaluateOnNewDocument", source=FRAMES)
 
         # A small window is quicker to draw.
-        self.call(
-            "Emulation.setDeviceMetricsOverride",
-            width=400, height=300, deviceScaleFactor=1, mobile=False,
-        )
+        self.resize(400, 300)
         self.call("Page.navigate", url=address)
         while self.receive().get("method") != "Page.loadEventFired":
             pass
@@ -85,9 +90,39 @@ class Tab:
             self.wait(0.25)
         raise AssertionError("it didn't happen in 100 seconds of the ride")
 
-    def start_ride(self, road):
-        self.evaluate(f"document.querySelector('[aria-label=\"Ride {road}\"]').click()")
+    def click(self, selector):
+        self.evaluate(f"document.querySelector({json.dumps(selector)}).click()")
         self.wait(0.25)
+
+    def start_ride(self, road):
+        self.click(f'[aria-label="Ride {road}"]')
+
+    def resize(self, width, height):
+        self.call(
+            "Emulation.setDeviceMetricsOverride",
+            width=width, height=height, deviceScaleFactor=1, mobile=False,
+        )
+
+    def force_colors(self, theme):
+        """The theme is "light" or "dark", or None for the page's own colors."""
+        features = {"forced-colors": "active", "prefers-color-scheme": theme} if theme else {}
+        self.call(
+            "Emulation.setEmulatedMedia",
+            features=[{"name": name, "value": value} for name, value in features.items()],
+        )
+
+    def boxes(self, selector):
+        return self.evaluate(
+            f"[...document.querySelectorAll({json.dumps(selector)})]"
+            ".map(element => element.getBoundingClientRect().toJSON())"
+        )
+
+    def pixels(self, x, y, width=1, height=1):
+        """The colors that a player sees in a part of the window, row by row."""
+        clip = {"x": int(x), "y": int(y), "width": int(width), "height": int(height), "scale": 1}
+        picture = self.call("Page.captureScreenshot", clip=clip)["data"]
+        values = self.evaluate(f"({DECODE})('{picture}')")
+        return [tuple(values[at : at + 3]) for at in range(0, len(values), 4)]
 
 
 class Site(http.server.SimpleHTTPRequestHandler):
