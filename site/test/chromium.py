@@ -36,6 +36,8 @@ class Tab:
         self.last_id, self.session = 0, {}
         target = self.call("Target.createTarget", url="about:blank")
         self.session = self.call("Target.attachToTarget", flatten=True, **target)
+        self.call("Page.enable")
+        self.call("Page.addScriptToEvaluateOnNewDocument", source=FRAMES)
 
     def receive(self):
         message = bytearray()
@@ -60,9 +62,6 @@ class Tab:
         return reply["result"].get("value")
 
     def visit(self, address):
-        self.call("Page.enable")
-        self.call("Page.addScriptToEvaluateOnNewDocument", source=FRAMES)
-
         # A small window is quicker to draw.
         self.resize(400, 300)
         self.call("Page.navigate", url=address)

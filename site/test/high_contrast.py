@@ -5,6 +5,21 @@ from chromium import open_tab
 # These are WCAG's least contrasts.
 FOR_SHAPES, FOR_TEXT = 3, 4.5
 
+# These are the parts of the page that say something by their color alone: those that have a
+# background and nothing in them, and those to which a view has given a color.
+FIND_MARKS = """
+window.marks = [...document.querySelectorAll("main *")].filter(element => {
+  const box = element.getBoundingClientRect();
+  const is_bare = !element.textContent && !element.querySelector("svg, canvas");
+  const is_filled = getComputedStyle(element).backgroundColor != "rgba(0, 0, 0, 0)";
+  return box.width >= 3 && (is_bare && is_filled || element.style.color);
+});
+marks.map(mark => [mark.outerHTML.slice(0, 80), mark.getBoundingClientRect().toJSON()])
+"""
+READ_KEYS = """marks.map(mark =>
+  ["color", "backgroundColor"].map(name => mark.style[name] && getComputedStyle(mark)[name]))
+"""
+
 
 def luminance(color):
     red, green, blue = (
@@ -74,18 +89,42 @@ def expect_trace(tab):
         assert len(set(keys)) == 4 and set(keys) <= drawn, f"the swatches are {keys}"
 
 
-def in_each_theme(tab, expect):
+def expect_mark_shows(tab, index, name, box):
+    """Hiding it has to make a plain difference to the screen."""
+    around = (box["x"] - 3, box["y"] - 3, box["width"] + 6, box["height"] + 6)
+    shown = tab.pixels(*around)
+    tab.evaluate(f"marks[{index}].style.visibility = 'hidden'")
+    hidden = tab.pixels(*around)
+    tab.evaluate(f"marks[{index}].style.visibility = ''")
+    expect_apart(name, *max(zip(shown, hidden), key=lambda pair: contrast(*pair)))
+
+
+def in_each_theme(tab, expect=lambda theme: None):
+    """On any screen, every mark still shows, and every key to a picture keeps its color."""
     tab.resize(1280, 800)
+    tab.force_colors(None)
     tab.wait(0.25)
     tab.evaluate("document.getAnimations().forEach(animation => animation.finish())")
+    marks, keys = tab.evaluate(FIND_MARKS), tab.evaluate(READ_KEYS)
+    assert len(marks) >= 4, "each screen has at least a legend or the jar's bars"
     for theme in ["light", "dark"]:
         tab.force_colors(theme)
+        for index, (name, box) in enumerate(marks):
+            # A rosette keeps its own color, however pale, and always has its words.
+            if not keys[index][0]:
+                expect_mark_shows(tab, index, name, box)
+        assert tab.evaluate(READ_KEYS) == keys, f"a {theme} theme changes the keys from {keys}"
         expect(theme)
     tab.resize(400, 300)
 
 
 with open_tab() as tab:
+    tab.evaluate("""localStorage.bests = '{"wood": {"pence": 700, "rosettes": ["eggs", "bell"]}}'""")
+    tab.visit(tab.evaluate("location.href"))
+    assert tab.text(".best")
+    in_each_theme(tab)
     tab.click(".to-book")
+    in_each_theme(tab)
     tab.start_ride("Wednesday’s order")
     tab.key_down("Space", " ")
     tab.wait_until(lambda: int(tab.text(".meters").split()[0]) <= 225 - 74)
