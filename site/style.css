@@ -69,3 +69,6 @@ dialog h2 { color: var(--red); font-size: 1.6rem; }
 @media (pointer: coarse) {
   .keys-only { display: none; }
 }
+
+/* A color that a view sets is the key to a picture, so a high-contrast theme leaves it alone. */
+[style*="color"] { forced-color-adjust: none; }

@@ -54,3 +54,15 @@ b { color: var(--red); }
   h2 { font-size: min(1.05rem, 4.7vw); text-align: center; }
   p { font-size: min(0.8rem, 3.4vw); }
 }
+
+/* A high-contrast theme would wipe out these backgrounds. The green and the red stand out from both
+   black and white. */
+@media (forced-colors: active) {
+  .bar { forced-color-adjust: none; outline: 1px solid CanvasText; background: Canvas; }
+  .bar div { background: Highlight; }
+  .wanted { outline-color: #4f8f55; background: none; }
+  .bar .needle { background: #4f8f55; }
+  .over .needle { background: #e0342a; }
+  .bar .limit { background: CanvasText; }
+  .over { outline: 5px solid #e0342a; outline-offset: -5px; }
+}

@@ -40,3 +40,7 @@
   .pedal { height: 50px; }
   .pedal strong { font-size: min(1.5rem, 3vw + 0.4rem); }
 }
+
+@media (forced-colors: active) {
+  .pad.held { outline: 4px solid Highlight; outline-offset: -4px; }
+}
