@@ -87,3 +87,10 @@ pub fn every_window() -> List<(Int, Int)> {
 pub fn is_in_window(box: BoundingBox, width: Int, height: Int) -> Bool {
   0.0 <= box.x <= F64(width) - box.width and 0.0 <= box.y <= F64(height) - box.height
 }
+
+// Where the parts of any screen are, once it has been drawn in a window of this size.
+pub fn layout_in(tab: BrowserTab, width: Int, height: Int) -> List<BoundingBox> {
+  tab.resize(width, height)
+  wait(750ms)
+  tab.bounding_boxes(css(".panel, canvas, h1, button"))
+}

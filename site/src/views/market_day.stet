@@ -45,7 +45,9 @@ pub view MarketDay() {
         <OrdinaryResults delivery={@delivery}/>
       }
       <footer>
-        <TapButton class="primary" takes_touch={@takes_touch} on.press={game.start_again()}>"Ride again"</TapButton>
+        <TapButton class="primary" takes_touch={@takes_touch} on.press={game.start_again()}>
+          "Ride again"
+        </TapButton>
         <WayBack takes_touch={@takes_touch}/>
       </footer>
     </section>

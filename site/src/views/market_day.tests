@@ -1,5 +1,7 @@
-import test_tabs { css, wait }
-import ../playing { color_in, hold_to_market, row_of_marker, start_ride, text_of }
+import test_tabs { BrowserTab, becomes_true, css, wait }
+import ../playing {
+  color_in, hold_to_market, is_in_window, layout_in, row_of_marker, start_ride, text_of,
+}
 
 test "butter and a broken egg are on both the receipt and the counter" with test_tabs {
   set_time_limit(120s)
@@ -71,4 +73,29 @@ test "a pad that was held to the end doesn't take Space from the buttons" with t
   tab.pointer_up()
   tab.press_in("Ride again", "space")
   expect text_of(tab, ".meters") == "180 m to market"
+}
+
+fn arrive_in(width: Int, height: Int) -> BrowserTab {
+  tab = start_ride(road: "Oak Hollow")
+  tab.resize(400, 300)
+  for key in ["space", "right"] { tab.key_down(key) }
+  wait(28s)
+  tab.resize(width, height)
+  expect becomes_true(5s, () => tab.count(css(".market")) == 1)
+  expect text_of(tab, ".journey, dd.total") == "Oak Hollow in 30 seconds | £0.80"
+  wait(750ms)
+  tab
+}
+
+test "turning a tablet or widening a window doesn't stretch the stall" with test_tabs {
+  set_time_limit(120s)
+  tab = arrive_in(768, 954)
+  _ = layout_in(tab, 1024, 698)
+  expect tab.bounding_box(css(".stall")).height == 410.0
+  expect tab.bounding_boxes(css("button, .trace")).all(box => is_in_window(box, 1024, 698))
+
+  _ = layout_in(tab, 768, 730)
+  widened = layout_in(tab, 1536, 730)
+  tab.close()
+  expect widened == layout_in(arrive_in(1536, 730), 1536, 730)
 }
