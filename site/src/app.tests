@@ -1,5 +1,5 @@
 import test_tabs { BrowserTab, TestColor, css, open_tab, wait }
-import ./playing { description_of, start_ride }
+import ./playing { description_of, hold_to_market, layout_in, open_book, open_game, start_ride }
 
 with test_tabs
 
@@ -57,4 +57,27 @@ test "clicking and typing at random breaks nothing" {
   tab.resize(600, 400)
   tab.set_frame_rate(2)
   tab.run_random_steps(40)
+}
+
+test "no screen's layout depends on the size that its window had before" {
+  set_time_limit(300s)
+  tab = match each(0..4) {
+    0 => open_game()
+    1 => open_book()
+    2 => start_ride()
+    else => {
+      riding = start_ride(road: "Oak Hollow")
+      hold_to_market(riding, ["space", "right"])
+      riding
+    }
+  }
+
+  windows = [(1536, 730), (1024, 698), (768, 954), (664, 390), (390, 664)]
+  for (width, height) in windows {
+    first = layout_in(tab, width, height)
+    for (other_width, other_height) in windows {
+      _ = layout_in(tab, other_width, other_height)
+      expect layout_in(tab, width, height) == first
+    }
+  }
 }

@@ -99,3 +99,13 @@ test "turning a tablet or widening a window doesn't stretch the stall" with test
   tab.close()
   expect widened == layout_in(arrive_in(1536, 730), 1536, 730)
 }
+
+// On its side, a phone arrives scrolled down to the customer's remark.
+test "a phone that's turned shows the stall as if she had arrived that way" with test_tabs {
+  set_time_limit(120s)
+  (width, height) = each((320, 568), (568, 320))
+  tab = arrive_in(height, width)
+  turned = layout_in(tab, width, height)
+  tab.close()
+  expect turned == layout_in(arrive_in(width, height), width, height)
+}
