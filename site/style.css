@@ -23,7 +23,8 @@ main {
 
 h1, h2, h3 { font-family: var(--font-heading); font-weight: bold; }
 
-canvas { display: block; }
+/* A canvas takes its pixels from its box, so its box mustn't take a size or a shape from them. */
+canvas { display: block; contain: size; aspect-ratio: auto; }
 
 .scene {
   position: fixed;

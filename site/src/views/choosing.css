@@ -33,7 +33,7 @@ p { font-size: 0.95rem; }
 .best { display: flex; align-items: center; gap: 2px; font-weight: bold; }
 .best span { display: flex; font-size: 1.15rem; }
 .advice { grid-column: 1 / 3; color: var(--faint-ink); }
-.map { grid-column: 1 / 3; width: 100%; height: 21px; margin-top: 4px; contain: size; }
+.map { grid-column: 1 / 3; width: 100%; height: 21px; margin-top: 4px; }
 .to-book { min-height: 44px; margin-top: 4px; font-size: 1rem; }
 
 @media (max-width: 760px) {

@@ -15,7 +15,7 @@
   from { opacity: 0; }
 }
 
-.stall { width: 100%; height: 100%; min-height: 410px; border-radius: 12px; contain: size; }
+.stall { width: 100%; height: 100%; min-height: 410px; border-radius: 12px; }
 
 .results { display: flex; flex-direction: column; gap: 10px; }
 h1, p, dl, dt, dd, ul, li { margin: 0; padding: 0; }

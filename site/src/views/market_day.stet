@@ -1,4 +1,5 @@
 // The results of a ride: the stall, and the customer's receipt.
+import browser
 import icons { Icon }
 import ../art/stall
 import ../game
@@ -35,7 +36,7 @@ pub view MarketDay() {
     />
     <section class="results">
       // The focus doesn't go to a button, since the player is probably still holding Space.
-      <h1 tabindex="-1" autofocus>"“{@remark}”"</h1>
+      <h1 tabindex="-1" autofocus on.mount={await scroll_as_on_arrival(element)}>"“{@remark}”"</h1>
       if game.order is some(order) {
         <p class="journey">
           "{order.day.customer}, {order.day.title} of week {order.week} · {order.day.country.title}"
@@ -53,6 +54,20 @@ pub view MarketDay() {
     </section>
     <RideTrace/>
   </article>
+}
+
+// The focus scrolls to the remark as she arrives, and a new width puts that somewhere else. A
+// change of height alone may only be a phone's bars sliding away as the player scrolls.
+fn scroll_as_on_arrival(remark: HTMLElement) {
+  var width = document.body.client_width
+  loop {
+    await Window.wait_for(["resize"])
+    if document.body.client_width == width { continue }
+    width = document.body.client_width
+    window.scroll_to(0, 0)
+    remark.blur()
+    remark.focus()
+  }
 }
 
 view OrdinaryResults(delivery: Delivery) {

@@ -109,3 +109,12 @@ test "a phone that's turned shows the stall as if she had arrived that way" with
   tab.close()
   expect turned == layout_in(arrive_in(width, height), width, height)
 }
+
+test "a phone's bars can slide away without scrolling the stall back" with test_tabs {
+  set_time_limit(120s)
+  tab = arrive_in(390, 664)
+  tab.scroll_by(css(".stall"), 0.0, 100.0)
+  scrolled = layout_in(tab, 390, 664)
+  expect tab.bounding_box(css(".stall")).y < 0.0
+  expect layout_in(tab, 390, 720)[1..] == scrolled[1..]
+}

@@ -45,7 +45,7 @@ button { min-height: 44px; white-space: nowrap; }
 .order button { grid-area: ride; min-width: 68px; color: var(--ink); background: var(--butter); font-weight: bold; }
 .road { grid-area: road; color: var(--faint-ink); font-size: 0.8rem; }
 .terms { grid-area: terms; font-size: 0.85rem; }
-.map { grid-area: map; width: 100%; height: 18px; margin: 2px 0; contain: size; }
+.map { grid-area: map; width: 100%; height: 18px; margin: 2px 0; }
 .pay { grid-area: pay; display: flex; align-items: center; gap: 10px; min-height: 22px; font-size: 0.85rem; }
 
 .stamp {
