@@ -129,7 +129,7 @@ fn is_filled_steadily(order: Order, lean: Lean, track: Track, head_start: Int) -
   ride.has_arrived() and order.is_filled_by(delivery_of(ride))
 }
 
-test "holding the same keys down one track fills only Mondays" {
+test "without a second try, holding the same keys down one track fills only Mondays" {
   set_time_limit(120s)
   for order in all_orders {
     if order.day == :monday {
