@@ -15,7 +15,9 @@ pub view TapButton(takes_touch: Bool = true, on.press, children: view(), ...butt
   fn land(element: HTMLButtonElement, event: TouchEvent) {
     if not takes_touch { return }
     for touch in event.changed_touches {
-      if touch.target == element { @fingers[touch.identifier] = element.get_bounding_client_rect() }
+      if touch.target == element {
+        @fingers[touch.identifier] = element.get_bounding_client_rect()
+      }
     }
   }
 
@@ -42,8 +44,8 @@ pub view TapButton(takes_touch: Bool = true, on.press, children: view(), ...butt
     element.on_touchcancel(_ => @fingers.clear())
   }
 
-  // A finger's click is from a touch that began elsewhere, and its pointer is canceled when it
-  // scrolls the page.
+  // A finger's click gets here only if its touch began elsewhere. A pointer is canceled when it
+  // starts to scroll the page.
   <button
     on.mount={listen(element)}
     on.click={if not is_from_finger(event) { on.press() }}
