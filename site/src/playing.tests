@@ -70,6 +70,13 @@ pub fn hold_to_market(tab: BrowserTab, keys: [Str]) {
   wait(500ms)
 }
 
+pub fn ride_again(tab: BrowserTab, keys: [Str]) {
+  tab.key_up("space")
+  tab.click("Ride again")
+  wait(500ms)
+  hold_to_market(tab, keys)
+}
+
 // Windows from the smallest up: those on each side of a size at which the layout changes, and some
 // that are drawn at random.
 pub fn every_window() -> List<(Int, Int)> {

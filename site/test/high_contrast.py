@@ -144,3 +144,16 @@ with open_tab() as tab:
     in_each_theme(tab, expect_warning)
     tab.wait_until(lambda: tab.text(".market"))
     in_each_theme(tab, lambda _: expect_trace(tab))
+
+# The warning's needle keeps its red, and its border takes the theme's text color.
+with open_tab() as tab:
+    tab.click(".to-book")
+    tab.start_ride("Saturday’s order")
+    tab.key_down("Space", " ")
+    tab.wait_until(lambda: tab.text(".basket h2") == "5 eggs")
+    tab.resize(1280, 800)
+    for theme, text_color in [("light", (0, 0, 0)), ("dark", (255, 255, 255))]:
+        tab.force_colors(theme)
+        [needle] = tab.boxes(".needle")
+        assert color_in(tab, needle, 0.5) == (0xE0, 0x34, 0x2A), f"the needle in a {theme} theme"
+        assert edge_of_basket(tab) == text_color, f"the border in a {theme} theme"

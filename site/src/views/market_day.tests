@@ -1,6 +1,31 @@
 import test_tabs { BrowserTab, becomes_true, css, wait }
 import ../playing {
-  color_in, hold_to_market, is_in_window, layout_in, row_of_marker, start_ride, text_of,
+  color_in, hold_to_market, is_in_window, layout_in, ride_again, row_of_marker, start_ride, text_of,
+}
+
+test "holding Space down Dairy Lane brings a small pat and every egg" with test_tabs {
+  set_time_limit(120s)
+  tab = start_ride()
+  hold_to_market(tab, ["space"])
+  expect text_of(tab, "h1, .journey")
+    == "“Real butter! Is there any more of it?” | Dairy Lane in 56 seconds"
+  expect text_of(tab, "dt") == "Butter, 146 g at 2p | 6 eggs at 40p | Tip, 4 s early at 5p | Total"
+  expect text_of(tab, "dd") == "£2.92 | £2.40 | £0.20 | £5.52"
+  expect text_of(tab, ".won") == "Every egg whole | Butter before the bell"
+}
+
+test "a poorer ride is reminded of the best on its road" with test_tabs {
+  set_time_limit(120s)
+  tab = start_ride(road: "Oak Hollow")
+  hold_to_market(tab, ["space"])
+  expect text_of(tab, "dt").starts_with("Butter, 199 g at 2p | 0 eggs at 40p")
+  expect text_of(tab, "h1, dd.total") == "“Butter, and an omelette that I didn’t order.” | £4.98"
+
+  ride_again(tab, ["space", "right"])
+  expect text_of(tab, "dt").starts_with("Whipped cream")
+  expect text_of(tab, "h1, dd.total, .record")
+    == "“A few more bumps, and that would have been butter.” | £0.80 | "
+      + "Your best on this road is £4.98."
 }
 
 test "butter and a broken egg are on both the receipt and the counter" with test_tabs {
@@ -19,6 +44,12 @@ test "butter and a broken egg are on both the receipt and the counter" with test
   expect color_in(tab, ".stall", 0.853, 0.616) == "#ffae1a"
   expect [0.413, 0.5, 0.587].map(across => color_in(tab, ".stall", across, 0.8))
     == ["#e0a410", "#c58642", "#b8382e"]
+
+  // Leaning both ways cancels out, and a ride that equals the best is called the best.
+  expect text_of(tab, "h1") == "“Fine butter! A pity about the eggs.”"
+  results = text_of(tab, ".results")
+  ride_again(tab, ["space", "left", "right"])
+  expect text_of(tab, ".results") == results
 }
 
 test "a reckless sprint delivers no butter, and the next ride starts afresh" with test_tabs {

@@ -1,18 +1,12 @@
 import test_tabs { BrowserTab, becomes_true, css, open_blank_tab, wait }
 import ../playing {
-  color_in, description_of, hold_to_market, start_order, start_ride, take_order, text_of,
+  color_in, description_of, hold_to_market, open_book, ride_again, start_order, start_ride,
+  take_order, text_of,
 }
-import ../rules/book { filling }
+import ../rules/book { Book, fill, filling }
 
 fn receipt(tab: BrowserTab) -> List<Text> {
   tab.texts(css(".terms :is(dt, dd), .receipt :is(dt, dd)"))
-}
-
-fn ride_again(tab: BrowserTab, keys: [Str]) {
-  tab.key_up("space")
-  tab.click("Ride again")
-  wait(500ms)
-  hold_to_market(tab, keys)
 }
 
 test "Monday's order is stamped once, and a miss takes nothing away" with test_tabs {
@@ -48,6 +42,47 @@ test "Monday's order is stamped once, and a miss takes nothing away" with test_t
   tab.click("Open the order book")
   expect text_of(tab, ".summary > *, .stamp, .best")
     == "1 of 6 stamps | Takings £4.60 | Filled | Best £4.60"
+}
+
+// Tuesday's best pay is £5.25, Thursday's is £6.20 and Friday's is £8.15.
+fn earn_a_fourth_stamp() -> BrowserTab {
+  var book = Book()
+  for (day, early) in [(Day.tuesday, 5), (Day.thursday, 4), (Day.friday, 3)] {
+    fill(edit book, 1, day, early: early)
+  }
+
+  tab = open_book(saved: book)
+  take_order(tab, "Monday")
+  hold_to_market(tab, ["space"])
+  tab.key_up("space")
+  tab
+}
+
+test "a fourth stamp opens week 2, and the way back is to the ride's own week" with test_tabs {
+  set_time_limit(120s)
+  tab = earn_a_fourth_stamp()
+  expect text_of(tab, ".record")
+    == "This order is stamped, and your best pay is £4.60. Week 2 is open."
+  tab.click("Back to the book")
+  expect text_of(tab, "[aria-selected=true], .summary > *")
+    == "Week 1 | 4 of 6 stamps | Takings £24.20"
+  for button in ["Choose a road", "Open the order book"] { tab.click(button) }
+  expect text_of(tab, "[aria-selected=true]") == "Week 2"
+}
+
+test "at the stall P and M do nothing, and R starts the same order again" with test_tabs {
+  set_time_limit(120s)
+  tab = earn_a_fourth_stamp()
+  at_the_stall = tab.screen()
+  for key in ["p", "m"] { tab.press(key) }
+  expect tab.screen() == at_the_stall
+
+  tab.press("r")
+  expect text_of(tab, ".order, .meters")
+    == "Baker: Butter, 200 g or more · At least 4 eggs · Bell at 60 s | 225 m to market"
+  expect tab.is_visible("Turn the sound off")
+  for key in ["p", "m"] { tab.press(key) }
+  expect tab.is_visible("Ride on") and tab.count(css("[aria-label='Turn the sound on']")) == 1
 }
 
 test "the same two rides each miss one of Wednesday's terms" with test_tabs {

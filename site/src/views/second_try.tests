@@ -200,3 +200,20 @@ test "neither the button nor the notice covers the road ahead or anything else, 
   tab.press("b")
   expect_it_covers_nothing(tab)
 }
+
+test "the button and Pause each have their place in each layout" {
+  tab = start_order("Saturday")
+  break_in_the_wood(tab)
+  for (width, height, corners) in [
+    (320, 454, [(102.0, 196.0), (268.0, 196.0)]),
+    (390, 664, [(8.0, 180.0), (338.0, 180.0)]),
+    (480, 320, [(8.0, 92.0), (244.0, 8.0)]),
+    (800, 1000, [(299.0, 280.0), (740.0, 264.0)]),
+    (1024, 540, [(438.0, 72.0), (516.0, 16.0)]),
+    (1280, 800, [(539.0, 280.0), (644.0, 16.0)]),
+  ] {
+    tab.resize(width, height)
+    boxes = [tab.bounding_box(button), tab.bounding_box("Pause")]
+    expect boxes.map(box => (box.x.round(), box.y.round())) == corners
+  }
+}
