@@ -14,7 +14,17 @@ pub data Camera { left: F64, top: F64, right: F64, bottom: F64, scale: F64, road
 const upright_width = 960.0
 const upright_room_behind = 94.0
 
-// How far the rider gets above and below the middle of the road, on any track and in any bounce.
+// A screen on its side is at least this wide, and any screen is at least this high.
+const sideways_width = 680.0
+const least_height = 700.0
+
+// On its side, her rear hub is this far behind a spot that's this share of the way across.
+const sideways_setback = 110.0
+const sideways_share = 0.3
+
+// How far the rider gets ahead of her rear hub, and above and below the middle of the road, on any
+// track and in any bounce.
+const reach_ahead = 205.0
 const reach_above = 310.0
 const reach_below = 90.0
 
@@ -35,8 +45,8 @@ pub fn following(
   distance: F64,
 ) -> Camera {
   is_upright = screen_height > screen_width
-  least_width = if is_upright { upright_width } else { 680.0 }
-  var scale = min(screen_height / 700.0, screen_width / least_width)
+  least_width = if is_upright { upright_width } else { sideways_width }
+  var scale = min(screen_height / least_height, screen_width / least_width)
   var level = screen_height * (if is_upright { 0.62 } else { 0.7 })
   if clearing is some(room) and room.height >= least_clearing {
     below = if is_upright { upright_reach_below } else { reach_below }
@@ -45,9 +55,24 @@ pub fn following(
   }
 
   (width, height, road_level) = (screen_width / scale, screen_height / scale, level / scale)
-  left = distance * 100.0 - (if is_upright { upright_room_behind } else { width * 0.3 - 110.0 })
+  behind = if is_upright { upright_room_behind } else { width * sideways_share - sideways_setback }
+  left = distance * 100.0 - behind
   top = -road.elevation(distance + 2.0) * 100.0 - road_level + track_depth
   Camera { left, top, right: left + width, bottom: top + height, scale, road_level }
+}
+
+// A distance from the left of the screen, which is the sum of two percentages.
+pub data Offset { of_width: F64, of_height: F64 }
+
+// `following` keeps all of the rider to the left of this, so a ride's controls can go beyond it.
+pub fn past_rider(is_upright: Bool) -> Offset {
+  if is_upright {
+    share = (upright_room_behind + reach_ahead) / upright_width
+    return Offset { of_width: (100.0 * share).ceil(), of_height: 0.0 }
+  }
+
+  share = (reach_ahead - sideways_setback) / least_height
+  Offset { of_width: 100.0 * sideways_share, of_height: (100.0 * share).ceil() }
 }
 
 pub fn ground_y(road: Road, distance: F64, across: F64) -> F64 {

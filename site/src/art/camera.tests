@@ -92,6 +92,19 @@ test "a rider who steers and leans at random stays within her reach, on every ro
   }
 }
 
+test "on any screen, all of her reach is to the left of `past_rider`" (
+  width: Pixels,
+  height: Pixels,
+) {
+  camera = following(F64(width), F64(height), none, Road(:wood), 0.0)
+  (front, _) = on_screen(camera, Road(:wood), (riders_reach.x + riders_reach.width) / 100.0, 1.0)
+  past = past_rider(height > width)
+  expect front < (past.of_width * F64(width) + past.of_height * F64(height)) / 100.0
+}
+
+expect past_rider(true) == Offset { of_width: 32.0, of_height: 0.0 }
+expect past_rider(false) == Offset { of_width: 30.0, of_height: 14.0 }
+
 // The part of the screen that she can be in, on any track, hill or bump.
 pub fn riders_box(tab: BrowserTab, width: Int, height: Int) -> BoundingBox {
   road = Road(:wood)

@@ -1,8 +1,6 @@
 .riding {
   --row-gap: 12px;
   --between-gauges: 8px;
-  /* The camera keeps all of the rider to the left of this. */
-  --past-rider: 32vw;
   position: fixed;
   inset: 0;
   display: grid;
@@ -82,7 +80,7 @@
 
 /* On its side, a screen has her just below the gauges, with the terms and the coach ahead of her. */
 @media (aspect-ratio >= 1) {
-  .riding { --between-gauges: 112px; --past-rider: calc(30vw + 14dvh); }
+  .riding { --between-gauges: 112px; }
   .clearing { grid-row-start: terms; margin-top: 52px; }
 }
 

@@ -1,5 +1,7 @@
 // What lies over the scene during a ride.
 import icons { Icon }
+import viewport
+import ../art/camera { past_rider }
 import ../art/route
 import ../game
 import ../sounds
@@ -12,7 +14,9 @@ import ./tap_button { TapButton }
 import ./terms { Terms }
 
 pub view Riding() {
-  <div class="riding">
+  live past = past_rider(viewport.height > viewport.width)
+
+  <div class="riding" style.--past-rider="calc({@past.of_width}vw + {@past.of_height}dvh)">
     // The camera keeps the rider in this part of the screen.
     <div class="clearing"></div>
     <Gauges/>
