@@ -35,20 +35,6 @@ canvas { display: block; contain: size; aspect-ratio: auto; }
 
 .panel { border-radius: 16px; background: var(--paper); box-shadow: 0 3px 0 #3b2a2033; }
 
-/* A ride's terms and its coach. On a wide screen they're level with the rider, so they leave the
-   middle if they would reach her. */
-.note { place-self: start center; text-align: center; text-wrap: balance; }
-
-@media (aspect-ratio >= 1) {
-  .note {
-    justify-self: start;
-    position: relative;
-    left: 50%;
-    max-width: calc(50% + 50vw - var(--past-rider));
-    translate: max(-50%, var(--past-rider) - 50vw);
-  }
-}
-
 /* An ordinary ride and an order each have a receipt. */
 .receipt { display: grid; grid-template-columns: 1fr auto; gap: 6px 0; font-variant-numeric: tabular-nums; }
 .receipt :is(dt, dd) { color: var(--ink); font-size: 0.95rem; font-weight: normal; }

@@ -13,6 +13,7 @@ import threading
 # The page gets a frame only when a script gives it one, so a ride goes the same way every time.
 FRAMES = """
 let waiting = [], now = 0;
+window.nextPaint = (request => () => new Promise(request))(requestAnimationFrame.bind(window));
 window.requestAnimationFrame = callback => waiting.push(callback);
 window.passFrame = async () => {
   now += 250;
@@ -101,6 +102,9 @@ class Tab:
             "Emulation.setDeviceMetricsOverride",
             width=width, height=height, deviceScaleFactor=1, mobile=False,
         )
+
+        # The page hears of its new size just before it's next painted.
+        self.evaluate("window.nextPaint?.()")
 
     def force_colors(self, theme):
         """The theme is "light" or "dark", or None for the page's own colors."""

@@ -1,3 +1,4 @@
+/* riding.css saves room for two lines of it, as `--coach-height` and `--below-roomy-coach`. */
 .coach {
   grid-area: coach;
   margin: var(--row-gap) 0 0;
@@ -8,6 +9,4 @@
   font: 1.2rem/1.3 var(--font-heading);
 }
 
-@media (max-width: 760px), (max-height: 520px) {
-  .coach { padding: 5px 12px; font-size: 0.95rem; }
-}
+:global(.compact) .coach { padding: 5px 12px; font-size: 0.95rem; }

@@ -38,22 +38,18 @@ b { color: var(--red); }
 .limit { position: absolute; top: -5px; bottom: -5px; width: 3px; margin-left: -3px; background: var(--red); }
 .over .limit { background: var(--ink); }
 
-@media (max-width: 760px), (max-height: 520px) {
-  /* Each row has room for two lines, so a gauge keeps its height whatever it reads. */
-  .gauge { flex-basis: 210px; grid-template-rows: 1.7rem auto 1.7rem; gap: 4px 5px; padding: 3px 8px 2px 5px; }
-  .close-up { align-self: center; width: 48px; height: 60px; }
-  h2 { font-size: 0.92rem; }
-  p { font-size: 0.64rem; line-height: 1.2; }
-  .bar { height: 9px; }
-}
+/* Each row has room for two lines, so a gauge keeps its height whatever it reads. */
+:global(.compact) .gauge { flex-basis: 210px; grid-template-rows: 1.7rem auto 1.7rem; gap: 4px 5px; padding: 3px 8px 2px 5px; }
+:global(.compact) .close-up { align-self: center; width: 48px; height: 60px; }
+:global(.compact) h2 { font-size: 0.92rem; }
+:global(.compact) p { font-size: 0.64rem; line-height: 1.2; }
+:global(.compact) .bar { height: 9px; }
 
 /* An upright phone has sky to spare, so the close-ups go above their gauges. */
-@media (max-width: 760px) and (min-height: 700px) {
-  .gauge { grid-template: auto / minmax(0, 1fr); gap: 7px; padding: 8px 12px; }
-  .close-up { grid-row: 1; justify-self: center; width: 72px; height: 86px; }
-  h2 { font-size: min(1.05rem, 4.7vw); text-align: center; }
-  p { font-size: min(0.8rem, 3.4vw); }
-}
+:global(.tall-gauges) .gauge { grid-template: auto / minmax(0, 1fr); gap: 7px; padding: 8px 12px; }
+:global(.tall-gauges) .close-up { grid-row: 1; justify-self: center; width: 72px; height: 86px; }
+:global(.tall-gauges) h2 { font-size: min(1.05rem, 4.7vw); text-align: center; }
+:global(.tall-gauges) p { font-size: min(0.8rem, 3.4vw); }
 
 /* A high-contrast theme would wipe out these backgrounds. The green and the red stand out from both
    black and white. */

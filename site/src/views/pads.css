@@ -1,8 +1,10 @@
+.cross, .pedal { --pad-height: 50px; --between-pads: 6px; }
+
 .cross {
   grid-area: cross;
   display: grid;
-  grid-template: "back up forward" 50px "back down forward" 50px / 1fr 1fr 1fr;
-  gap: 6px;
+  grid-template: "back up forward" var(--pad-height) "back down forward" var(--pad-height) / 1fr 1fr 1fr;
+  gap: var(--between-pads);
 }
 
 .pad {
@@ -31,15 +33,25 @@
 .steer_up { grid-area: up; }
 .steer_down { grid-area: down; }
 
-.pedal { grid-area: pedal; justify-self: end; width: min(100%, 228px); height: 106px; }
+.pedal {
+  grid-area: pedal;
+  justify-self: end;
+  width: min(100%, var(--pads-width));
+  height: calc(2 * var(--pad-height) + var(--between-pads));
+}
+
 .pedal strong { font: bold 1.5rem var(--font-heading); }
 
-@media (max-height: 520px) {
-  .cross { grid-template: "back up down forward" 50px / 8fr minmax(44px, 7fr) minmax(44px, 7fr) 8fr; gap: 4px; }
-  .pad { padding: 0 2px; font-size: 0.62rem; }
-  .pedal { height: 50px; }
-  .pedal strong { font-size: min(1.5rem, 3vw + 0.4rem); }
+/* These two grids have the pads in one row. */
+:global(:is(.one_row, .squeezed)) .cross {
+  --steer-width: minmax(var(--button-size), 7fr);
+  grid-template: "back up down forward" var(--pad-height) / 8fr var(--steer-width) var(--steer-width) 8fr;
+  gap: 4px;
 }
+
+:global(:is(.one_row, .squeezed)) .pad { padding: 0 2px; font-size: 0.62rem; }
+:global(:is(.one_row, .squeezed)) .pedal { height: var(--pad-height); }
+:global(:is(.one_row, .squeezed)) .pedal strong { font-size: min(1.5rem, 3vw + 0.4rem); }
 
 @media (forced-colors: active) {
   .pad.held { outline: 4px solid Highlight; outline-offset: -4px; }

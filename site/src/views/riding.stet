@@ -1,6 +1,5 @@
 // What lies over the scene during a ride.
 import icons { Icon }
-import viewport
 import ../art/camera { past_rider }
 import ../art/route
 import ../game
@@ -8,15 +7,33 @@ import ../sounds
 import ./canvas { Canvas }
 import ./coach { Coach }
 import ./gauges { Gauges }
+import ./layout { layout_of_window }
 import ./pads { Pads }
 import ./second_try { SecondTry }
 import ./tap_button { TapButton }
 import ./terms { Terms }
 
 pub view Riding() {
-  live past = past_rider(viewport.height > viewport.width)
+  var layout = layout_of_window()
+  live past = past_rider(@layout.is_upright)
 
-  <div class="riding" style.--past-rider="calc({@past.of_width}vw + {@past.of_height}dvh)">
+  task follow_window {
+    loop {
+      await Window.wait_for(["resize"])
+      @layout = layout_of_window()
+    }
+  }
+
+  <div
+    class="riding {@layout.grid.name} try-{@layout.second_try.name}"
+    class.compact={@layout.grid != :roomy}
+    class.sideways={not @layout.is_upright}
+    class.bare-try={@layout.has_bare_second_try}
+    class.tools-below-coach={@layout.has_tools_below_coach}
+    class.tall-gauges={@layout.has_tall_gauges}
+    class.small-print-on-map={@layout.has_small_print_on_map}
+    style.--past-rider="calc({@past.of_width}vw + {@past.of_height}dvh)"
+  >
     // The camera keeps the rider in this part of the screen.
     <div class="clearing"></div>
     <Gauges/>
