@@ -1,5 +1,7 @@
 import test_tabs { BrowserTab, TestColor, css, open_tab, wait }
-import ./playing { description_of, hold_to_market, layout_in, open_book, open_game, start_ride }
+import ./helpers/playing {
+  description_of, hold_to_market, layout_in, open_book, open_game, start_ride,
+}
 
 with test_tabs
 

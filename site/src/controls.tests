@@ -1,5 +1,5 @@
 import test_tabs { BrowserTab, css, wait }
-import ./playing { color_in, row_of_marker, start_ride, text_of }
+import ./helpers/playing { color_in, row_of_marker, start_ride, text_of }
 
 with test_tabs
 

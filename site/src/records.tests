@@ -1,5 +1,5 @@
 import test_tabs { BrowserTab, becomes_true, css, open_blank_tab }
-import ./playing { hold_to_market, start_ride, text_of }
+import ./helpers/playing { hold_to_market, start_ride, text_of }
 
 with test_tabs
 

@@ -1,5 +1,5 @@
 import test_tabs { wait }
-import ./playing { start_order, start_ride }
+import ./helpers/playing { start_order, start_ride }
 
 data Earplugs {}
 

@@ -1,6 +1,6 @@
 // Taps on the buttons of a ride, the pause and the stall, on a phone.
 import test_tabs { BrowserTab, becomes_true, css, role, wait }
-import ./playing { hold_to_market, start_order, start_ride, text_of }
+import ./helpers/playing { hold_to_market, start_order, start_ride, text_of }
 
 with test_tabs
 

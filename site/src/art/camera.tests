@@ -1,9 +1,9 @@
 import random
 import test_tabs { BrowserTab, BoundingBox, TestColor, css, wait }
-import ../playing { start_ride }
+import ../helpers/playing { start_ride }
+import ../helpers/riders { all_roads }
 import ../rules/bicycle { Controls, Lean, wheelbase }
 import ../rules/ride { Ride }
-import ../rules/riders { all_roads }
 import ../rules/ticks { ticks_per_second }
 
 // The front tire reaches 1.48 m beyond the rear hub.

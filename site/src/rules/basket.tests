@@ -1,6 +1,6 @@
+import ../helpers/riders { all_roads }
 import ./bicycle { Controls, Lean }
 import ./ride { Ride }
-import ./riders { all_roads }
 import ./road { Road }
 import ./ticks { ticks_per_second }
 

@@ -1,6 +1,6 @@
+import ../helpers/riders { skillful }
 import ./cream { Stage }
 import ./ride { Ride }
-import ./riders { skillful }
 import ./ticks { ticks_per_second }
 
 test "wherever she stops, no steering changes the jar or the basket" (

@@ -1,6 +1,6 @@
+import ../helpers/riders { ride_to_market }
 import ./bicycle { Controls }
 import ./market { delivery_of }
-import ./riders { ride_to_market }
 import ./road { Road, Track }
 
 fn missed_terms(day: Day, delivery: Delivery) -> List<Term> {

@@ -1,13 +1,12 @@
 // That every order can be filled, and that it takes some riding.
+import ../helpers/riders { ticks_per_choice }
+import ../helpers/stamps { all_orders }
 import ./bicycle { Controls, Lean }
 import ./market { delivery_of }
-import ./orders { Day, Order, weeks }
+import ./orders { Day, Order }
 import ./ride { Ride }
-import ./riders { ticks_per_choice }
 import ./road { Road, Track, track_count }
 import ./ticks { ticks_per_second }
-
-pub const all_orders = weeks.flat_map(week => Day.all.map(day => Order { week, day }))
 
 // An order's plan gives a track, and then a lean, for each 6 m of its road. A search found these.
 const plans = [

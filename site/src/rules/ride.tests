@@ -1,5 +1,5 @@
+import ../helpers/riders { all_roads, ride_to_market, skillful }
 import ./bicycle { Lean, wheelbase }
-import ./riders { all_roads, ride_to_market, skillful }
 import ./road { Country, Track }
 import ./surface { patch_length }
 import ./ticks { ticks_per_second }

@@ -1,4 +1,4 @@
-import ./riders { all_roads }
+import ../helpers/riders { all_roads }
 
 test "a country's tracks are all the same length, and begin and end smooth" (
   road: Road,

@@ -1,5 +1,5 @@
+import ../helpers/riders { ride_to_market }
 import ./bicycle { Controls }
-import ./riders { ride_to_market }
 import ./road { Road }
 
 test "a meter adds up its slosh, and keeps its hardest jolt and its last stage" {

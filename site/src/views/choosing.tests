@@ -1,6 +1,6 @@
 import json
 import test_tabs { css, open_tab, wait }
-import ../playing { color_in, description_of, hold_to_market, start_ride, text_of }
+import ../helpers/playing { color_in, description_of, hold_to_market, start_ride, text_of }
 import ../rules/best { Best }
 import ../rules/market { Rosette }
 import ../rules/surface { Surface }

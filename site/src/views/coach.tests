@@ -1,9 +1,9 @@
 import test_tabs { becomes_true, css, wait }
-import ../playing { hold_to_market, start_order, start_ride, text_of }
+import ../helpers/playing { hold_to_market, start_order, start_ride, text_of }
+import ../helpers/riders { skillful }
 import ../rules/bicycle { Controls }
 import ../rules/orders { Day }
 import ../rules/outing { Outing }
-import ../rules/riders { skillful }
 import ../rules/road { Road }
 import ./second_try { play_two_breaks }
 

@@ -1,8 +1,9 @@
 import test_tabs { BrowserTab, css, wait }
-import ../playing { color_in, open_book, take_order, text_of }
-import ../rules/book { Book, fill }
+import ../helpers/playing { color_in, open_book, take_order, text_of }
+import ../helpers/stamps { all_orders, fill }
+import ../rules/book { Book }
 import ../rules/orders { Order }
-import ../rules/plans { all_orders, follow_plan }
+import ../rules/plans { follow_plan }
 
 with test_tabs
 

@@ -1,5 +1,5 @@
 import test_tabs { BrowserTab, becomes_true, css, role, wait }
-import ../playing { color_in, row_of_marker, open_book, start_ride, take_order, text_of }
+import ../helpers/playing { color_in, row_of_marker, open_book, start_ride, take_order, text_of }
 import ../rules/bicycle { Controls }
 import ../rules/ride { Ride }
 import ../rules/road { Road }

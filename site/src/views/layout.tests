@@ -1,5 +1,5 @@
 import test_tabs { css }
-import ../playing { start_ride }
+import ../helpers/playing { start_ride }
 
 with test_tabs
 

@@ -1,5 +1,5 @@
 import test_tabs { BrowserTab, becomes_true, css, wait }
-import ../playing {
+import ../helpers/playing {
   color_in, hold_to_market, is_in_window, layout_in, ride_again, row_of_marker, start_ride, text_of,
 }
 

@@ -1,7 +1,8 @@
 import json
 import test_tabs { BrowserTab, css, wait }
-import ../playing { color_in, description_of, open_book, start_order, take_order, text_of }
-import ../rules/book { Book, fill }
+import ../helpers/playing { color_in, description_of, open_book, start_order, take_order, text_of }
+import ../helpers/stamps { fill }
+import ../rules/book { Book }
 
 with test_tabs
 

@@ -1,9 +1,10 @@
 import test_tabs { BrowserTab, becomes_true, css, open_blank_tab, wait }
-import ../playing {
+import ../helpers/playing {
   color_in, description_of, hold_to_market, open_book, ride_again, start_order, start_ride,
   take_order, text_of,
 }
-import ../rules/book { Book, fill, filling }
+import ../helpers/stamps { fill, filling }
+import ../rules/book { Book }
 
 fn receipt(tab: BrowserTab) -> List<Text> {
   tab.texts(css(".terms :is(dt, dd), .receipt :is(dt, dd)"))

@@ -1,5 +1,5 @@
 import test_tabs { BrowserTab, BoundingBox, css, wait }
-import ../playing { every_window, is_in_window, open_game, start_ride, take_order, text_of }
+import ../helpers/playing { every_window, is_in_window, open_game, start_ride, take_order, text_of }
 
 with test_tabs
 

@@ -1,10 +1,10 @@
 import test_tabs { BrowserTab, TestColor, css, wait }
-import ../playing { color_in, hold_to_market, start_ride, text_of }
+import ../helpers/playing { color_in, hold_to_market, start_ride, text_of }
+import ../helpers/riders { ride_to_market }
 import ../rules/bicycle { Controls }
 import ../rules/ride { Ride }
-import ../rules/riders { ride_to_market }
-import ../rules/trace { Sample }
 import ../rules/road { Road }
+import ../rules/trace { Sample }
 
 fn color_at(tab: BrowserTab, meter: Int, y: F64) -> Text {
   color_in(tab, ".trace", (F64(meter) + 0.5) / 180.0, y / F64(chart_height))

@@ -1,6 +1,8 @@
 import test_tabs { BrowserTab, BoundingBox, becomes_true, css }
 import ../art/camera { expect_road_in_sight, riders_box, upright_phones }
-import ../playing { every_window, is_in_window, open_game, start_order, take_order, text_of }
+import ../helpers/playing {
+  every_window, is_in_window, open_game, start_order, take_order, text_of,
+}
 
 with test_tabs
 

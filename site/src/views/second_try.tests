@@ -1,6 +1,8 @@
 import test_tabs { BrowserTab, becomes_true, css, role, wait }
 import ../art/camera { expect_road_ahead_is_clear, upright_phones }
-import ../playing { every_window, hold_to_market, row_of_marker, start_order, start_ride, text_of }
+import ../helpers/playing {
+  every_window, hold_to_market, row_of_marker, start_order, start_ride, text_of,
+}
 import ../rules/bicycle { Controls, Lean }
 import ../rules/outing { two_breaks }
 import ./riding { expect_nothing_is_covered }

@@ -2,7 +2,7 @@
 import json
 import random
 import test_tabs { BrowserTab, BoundingBox, becomes_true, css, open_blank_tab, wait }
-import ./rules/book { Book }
+import ../rules/book { Book }
 
 // Four frames a second is the fewest at which the ride keeps time.
 pub fn open_game(has_touch: Bool = false) -> BrowserTab {

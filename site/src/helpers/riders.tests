@@ -1,9 +1,9 @@
 // Riders for the tests, each with a plan that a person might have.
-import ./bicycle { Controls, Lean, wheelbase }
-import ./ride { Ride }
-import ./road { Country, Road, Track, track_count }
-import ./surface { Surface }
-import ./ticks { ticks_per_second }
+import ../rules/bicycle { Controls, Lean, wheelbase }
+import ../rules/ride { Ride }
+import ../rules/road { Country, Road, Track, track_count }
+import ../rules/surface { Surface }
+import ../rules/ticks { ticks_per_second }
 
 pub const all_roads =
   Country.all.flat_map(country => List.filled_by(7, layout => Road { country, layout }))
