@@ -3,6 +3,7 @@ import json
 import random
 import test_tabs { BrowserTab, BoundingBox, becomes_true, css, open_blank_tab, wait }
 import ../rules/book { Book }
+import ./plans { Hand, Stroke, two_breaks }
 
 // Four frames a second is the fewest at which the ride keeps time.
 pub fn open_game(has_touch: Bool = false) -> BrowserTab {
@@ -75,6 +76,25 @@ pub fn ride_again(tab: BrowserTab, keys: [Str]) {
   tab.click("Ride again")
   wait(500ms)
   hold_to_market(tab, keys)
+}
+
+pub fn strike(tab: BrowserTab, stroke: Stroke) {
+  match stroke {
+    :press(key) => tab.key_down(key)
+    :release(key) => tab.key_up(key)
+  }
+}
+
+// Rides Oak Hollow with a finger on the pedal, for the 44 seconds in which two eggs break.
+pub fn play_two_breaks(tab: BrowserTab, after_each_second: fn(Int)) {
+  tab.resize(600, 400)
+  tab.finger_down("Pedal", 20.0, 20.0)
+  var hand = Hand {}
+  for second, controls in two_breaks.steps() {
+    while hand.reach_for(controls) is some(stroke) { strike(tab, stroke) }
+    wait(1s)
+    after_each_second(second + 1)
+  }
 }
 
 // Windows from the smallest up: those on each side of a size at which the layout changes, and some

@@ -1,4 +1,4 @@
-import ./bicycle { Lean }
+import ../helpers/plans { two_breaks }
 import ./jar { micrometers_between }
 import ./market { EggCount, Rosette, delivery_of }
 import ./trace { Sample, Trace }
@@ -70,21 +70,9 @@ test "arriving ends the offer" {
   expect was_on_offer and outing.take_second_try() is none
 }
 
-// On Oak Hollow these fill the pat by 37 s, and break eggs at 40 s and at 42.5 s. There's one for
-// each of the first 44 seconds.
-pub fn two_breaks() -> List<Controls> {
-  tracks = "12222211101221111122100121001110012101210012"
-  leans = ">-------<<-<--<-----<<<<<--<-<<<<<--<<<><---"
-  List.filled_by(tracks.size, second => Controls {
-    is_pedaling: true,
-    lean: Lean.all["<->".bytes.find(leans[second]) else panic("not a lean")],
-    track: Int(tracks[second] - '0'),
-  })
-}
-
 test "after two breaks she goes back to before the latest, and the first egg stays broken" {
   var outing = Outing(Road(:wood)), breaks = List<Int>(), then = Ride(Road(:wood))
-  for second, controls in two_breaks() {
+  for second, controls in two_breaks.steps() {
     expect second < 37 or outing.ride.jar.cream.butter_grams() == 250
     for _ in 0..240 {
       if outing.tick(controls).has(:broken_egg) { breaks.push(outing.ride.ticks) }

@@ -1,11 +1,10 @@
 import test_tabs { becomes_true, css, wait }
-import ../helpers/playing { hold_to_market, start_order, start_ride, text_of }
+import ../helpers/playing { hold_to_market, play_two_breaks, start_order, start_ride, text_of }
 import ../helpers/riders { skillful }
 import ../rules/bicycle { Controls }
 import ../rules/orders { Day }
 import ../rules/outing { Outing }
 import ../rules/road { Road }
-import ./second_try { play_two_breaks }
 
 const lean_back = "Too hard! Lean back ← over big bumps to spare the eggs."
 const steer_around = "Too hard, even leaning back! Steer ↑ ↓ around the biggest bumps."

@@ -1,9 +1,9 @@
 import test_tabs { BrowserTab, css, wait }
-import ../helpers/playing { color_in, open_book, take_order, text_of }
+import ../helpers/plans { follow_plan }
+import ../helpers/playing { color_in, open_book, strike, take_order, text_of }
 import ../helpers/stamps { all_orders, fill }
 import ../rules/book { Book }
 import ../rules/orders { Order }
-import ../rules/plans { follow_plan }
 
 with test_tabs
 
@@ -29,17 +29,12 @@ fn play_plans(rides: [(BrowserTab, Order)]) {
   var waited = 0
   for beat in 0..beats {
     for index, (tab, _) in rides {
-      stroke = plans[index].get(beat) else continue
-      if stroke == :rest { continue }
+      some(some(stroke)) = plans[index].get(beat) else continue
 
       // A few long waits are quicker than many short ones.
       if beat > waited { wait(250ms * (beat - waited)) }
       waited = beat
-      match stroke {
-        :press(key) => tab.key_down(key)
-        :release(key) => tab.key_up(key)
-        :rest => {}
-      }
+      strike(tab, stroke)
     }
   }
 

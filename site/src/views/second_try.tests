@@ -1,10 +1,8 @@
 import test_tabs { BrowserTab, becomes_true, css, role, wait }
 import ../art/camera { expect_road_ahead_is_clear, upright_phones }
 import ../helpers/playing {
-  every_window, hold_to_market, row_of_marker, start_order, start_ride, text_of,
+  every_window, hold_to_market, play_two_breaks, row_of_marker, start_order, start_ride, text_of,
 }
-import ../rules/bicycle { Controls, Lean }
-import ../rules/outing { two_breaks }
 import ./riding { expect_nothing_is_covered }
 
 with test_tabs
@@ -119,27 +117,6 @@ test "the offer ends after three seconds of riding, and a pause keeps it waiting
   wait(250ms)
   expect not is_on_offer(tab) and text_of(tab, ".basket h2") == "5 eggs"
   expect_b_does_nothing(tab)
-}
-
-// Rides Oak Hollow with a finger on the pedal, for the 44 seconds in which two eggs break.
-pub fn play_two_breaks(tab: BrowserTab, after_each_second: fn(Int)) {
-  tab.resize(600, 400)
-  tab.finger_down("Pedal", 20.0, 20.0)
-  var held = Controls {}
-  for second, controls in two_breaks() {
-    if controls.track != held.track {
-      tab.press(if controls.track < held.track { "up" } else { "down" })
-    }
-
-    for (lean, key) in [(Lean.back, "left"), (Lean.forward, "right")] {
-      if held.lean == lean and controls.lean != lean { tab.key_up(key) }
-      if held.lean != lean and controls.lean == lean { tab.key_down(key) }
-    }
-
-    held = controls
-    wait(1s)
-    after_each_second(second + 1)
-  }
 }
 
 test "a second finger takes her back to before the latest break, onto the track that she had" {
