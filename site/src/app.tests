@@ -1,6 +1,6 @@
 import test_tabs { BrowserTab, TestColor, css, open_tab, wait }
 import ./helpers/playing {
-  description_of, hold_to_market, layout_in, open_book, open_game, start_ride,
+  description_of, hold_to_market, layout_in, open_book, open_game, shrink_but_fit, start_ride,
 }
 
 with test_tabs
@@ -56,7 +56,7 @@ test "no label in a ride hides its button's words from a screen reader" {
 test "clicking and typing at random breaks nothing" {
   set_time_limit(180s)
   tab = open_tab("/")
-  tab.resize(600, 400)
+  shrink_but_fit(tab)
   tab.set_frame_rate(2)
   tab.run_random_steps(40)
 }

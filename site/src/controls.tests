@@ -1,5 +1,5 @@
 import test_tabs { BrowserTab, css, wait }
-import ./helpers/playing { color_in, row_of_marker, start_ride, text_of }
+import ./helpers/playing { color_in, row_of_marker, shrink, shrink_but_fit, start_ride, text_of }
 
 with test_tabs
 
@@ -25,7 +25,7 @@ test "each key holds the pad that it stands for, and so does a finger" {
 test "W and ↑ steer up the screen, and S and ↓ steer down it, as far as the verge" {
   (up, down) = each(("w", "s"), ("up", "down"))
   tab = start_ride()
-  tab.resize(600, 400)
+  shrink_but_fit(tab)
   tab.key_down("space")
   for (key, row) in [(up, 0), (up, 0), (down, 1), (down, 2), (down, 2), (up, 1)] {
     tab.press(key)
@@ -86,7 +86,7 @@ test "the mark lasts through a pause, and is left behind with its ride" {
 test "a key that's held through a pause steers only once" {
   (back, key) = each(("down", "up"), ("w", "s"))
   tab = start_ride()
-  tab.resize(600, 400)
+  shrink_but_fit(tab)
   tab.press(back)
   tab.key_down(key)
   tab.click("Pause")
@@ -120,7 +120,7 @@ test "the clock waits for the first push of the pedals" {
 test "a ride keeps the same pace on a faster screen" {
   set_time_limit(120s)
   tab = start_ride()
-  tab.resize(400, 300)
+  shrink(tab)
   tab.set_frame_rate(60)
   wait(250ms)
   tab.key_down("space")
@@ -131,7 +131,7 @@ test "a ride keeps the same pace on a faster screen" {
 test "the clock counts down to the bell" {
   set_time_limit(120s)
   tab = start_ride()
-  tab.resize(400, 300)
+  shrink(tab)
   tab.key_down("space")
   wait(500ms)
   tab.key_up("space")
@@ -177,7 +177,7 @@ test "two fingers hold two pads, even if one slides off, until the touch is inte
 test "each button of a ride takes a tap just once, however many fingers are on the pads" {
   set_time_limit(120s)
   tab = start_ride()
-  tab.resize(600, 400)
+  shrink_but_fit(tab)
   for index, pad in ["Pedal", "Lean back"][..each(0, 1, 2)] {
     tab.finger_down(pad, 20.0, 20.0, finger: index + 2)
   }

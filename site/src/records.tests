@@ -1,5 +1,5 @@
 import test_tabs { BrowserTab, becomes_true, css, open_blank_tab }
-import ./helpers/playing { hold_to_market, start_ride, text_of }
+import ./helpers/playing { hold_to_market, shrink, start_ride, text_of }
 
 with test_tabs
 
@@ -26,7 +26,7 @@ test "two tabs that ride at once each keep their own road's record" {
   set_time_limit(120s)
   tabs = [start_ride(road: "Oak Hollow"), start_ride(road: "Mill Boardwalk")]
   for tab in tabs {
-    tab.resize(400, 300)
+    shrink(tab)
     tab.key_down("space")
   }
 

@@ -1,5 +1,5 @@
 import test_tabs { wait }
-import ./helpers/playing { start_order, start_ride }
+import ./helpers/playing { shrink, shrink_but_fit, start_order, start_ride }
 
 data Earplugs {}
 
@@ -11,7 +11,7 @@ Earplugs is Speaker {
 test "bumps are heard until the sound is turned off, and it stays off"
     with test_tabs, Speaker = Earplugs {} {
   tab = start_ride(road: "Oak Hollow")
-  tab.resize(600, 400)
+  shrink_but_fit(tab)
   tab.key_down("space")
   wait(3s)
   expect Speaker.play.calls.is_empty()
@@ -31,7 +31,7 @@ test "bumps are heard until the sound is turned off, and it stays off"
 test "an order's bell is heard at the order's time" with test_tabs, Speaker = Earplugs {} {
   set_time_limit(120s)
   tab = start_order("Friday")
-  tab.resize(400, 300)
+  shrink(tab)
 
   // She starts the clock, and rolls to a stop before the first bump, so nothing else is heard.
   tab.key_down("space")

@@ -1,6 +1,6 @@
 // Taps on the buttons of a ride, the pause and the stall, on a phone.
 import test_tabs { BrowserTab, becomes_true, css, role, wait }
-import ./helpers/playing { hold_to_market, start_order, start_ride, text_of }
+import ./helpers/playing { hold_to_market, shrink, start_order, start_ride, text_of }
 
 with test_tabs
 
@@ -170,9 +170,7 @@ test "no button is pressed by a finger that slides onto it or well off it, or is
 fn arrive_by_pedal() -> BrowserTab {
   tab = start_on_phone("Oak Hollow")
   tab.finger_down("Pedal", 20.0, 20.0)
-
-  // A small window is quicker to draw.
-  tab.resize(400, 300)
+  shrink(tab)
   wait(39s)
   tab.resize(390, 664)
   while tab.count(css(".market")) == 0 { wait(10ms) }
@@ -223,7 +221,7 @@ test "at every stall, a touch presses a button only if it begins after the first
   tab = if is_order { start_order("Friday") } else { start_ride(road: "Oak Hollow") }
   buttons = ["Ride again", if is_order { "Back to the book" } else { "Choose a road" }]
   for chosen in buttons {
-    tab.resize(400, 300)
+    shrink(tab)
     for key in ["space", "right"] { tab.key_down(key) }
     expect becomes_true(60s, () => text_of(tab, ".meters") is "1 m to market" | "2 m to market")
     tab.resize(390, 664)

@@ -63,8 +63,7 @@ class Tab:
         return reply["result"].get("value")
 
     def visit(self, address):
-        # A small window is quicker to draw.
-        self.resize(400, 300)
+        self.shrink()
         self.call("Page.navigate", url=address)
         while self.receive().get("method") != "Page.loadEventFired":
             pass
@@ -105,6 +104,10 @@ class Tab:
 
         # The page hears of its new size just before it's next painted.
         self.evaluate("window.nextPaint?.()")
+
+    def shrink(self):
+        """A small window is quicker to draw."""
+        self.resize(400, 300)
 
     def force_colors(self, theme):
         """The theme is "light" or "dark", or None for the page's own colors."""

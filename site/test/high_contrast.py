@@ -115,7 +115,7 @@ def in_each_theme(tab, expect=lambda theme: None):
                 expect_mark_shows(tab, index, name, box)
         assert tab.evaluate(READ_KEYS) == keys, f"a {theme} theme changes the keys from {keys}"
         expect(theme)
-    tab.resize(400, 300)
+    tab.shrink()
 
 
 with open_tab() as tab:

@@ -14,6 +14,13 @@ pub fn open_game(has_touch: Bool = false) -> BrowserTab {
   tab
 }
 
+// A small window is quicker to draw, so a test that rides for long shrinks it.
+pub fn shrink(tab: BrowserTab) { tab.resize(400, 300) }
+
+// This is a little slower, but a ride fits it, which matters to a test that uses the pads or the
+// map.
+pub fn shrink_but_fit(tab: BrowserTab) { tab.resize(600, 400) }
+
 pub fn start_ride(road: Str = "Dairy Lane", has_touch: Bool = false) -> BrowserTab {
   tab = open_game(has_touch: has_touch)
   tab.click("Ride {road}")
@@ -22,8 +29,8 @@ pub fn start_ride(road: Str = "Dairy Lane", has_touch: Bool = false) -> BrowserT
 }
 
 // Opens the order book, in a browser that has saved this one if it's given.
-pub fn open_book(saved: Book? = none) -> BrowserTab {
-  tab = open_game()
+pub fn open_book(saved: Book? = none, has_touch: Bool = false) -> BrowserTab {
+  tab = open_game(has_touch: has_touch)
   if saved is some(book) { tab.store(:local, "book", json.encode(book)) }
   tab.click("Open the order book")
   tab
@@ -34,8 +41,8 @@ pub fn take_order(tab: BrowserTab, day: Str) {
   wait(500ms)
 }
 
-pub fn start_order(day: Str) -> BrowserTab {
-  tab = open_book()
+pub fn start_order(day: Str, has_touch: Bool = false) -> BrowserTab {
+  tab = open_book(has_touch: has_touch)
   take_order(tab, day)
   tab
 }
@@ -62,9 +69,9 @@ pub fn row_of_marker(tab: BrowserTab, length: F64 = 270.0) -> Int? {
   [0.17, 0.5, 0.83].find_where(down => color_in(tab, ".route", across, down) == "#b8382e")
 }
 
-// Holds these keys all the way. The window is small meanwhile, since that's quicker to draw.
+// Holds these keys all the way, and then shows the stall in a window of the usual size.
 pub fn hold_to_market(tab: BrowserTab, keys: [Str]) {
-  tab.resize(400, 300)
+  shrink(tab)
   for key in keys { tab.key_down(key) }
   expect becomes_true(100s, () => tab.count(css(".market")) == 1)
   tab.resize(1280, 800)
@@ -87,7 +94,7 @@ pub fn strike(tab: BrowserTab, stroke: Stroke) {
 
 // Rides Oak Hollow with a finger on the pedal, for the 44 seconds in which two eggs break.
 pub fn play_two_breaks(tab: BrowserTab, after_each_second: fn(Int)) {
-  tab.resize(600, 400)
+  shrink_but_fit(tab)
   tab.finger_down("Pedal", 20.0, 20.0)
   var hand = Hand {}
   for second, controls in two_breaks.steps() {

@@ -1,5 +1,7 @@
 import test_tabs { becomes_true, css, wait }
-import ../helpers/playing { hold_to_market, play_two_breaks, start_order, start_ride, text_of }
+import ../helpers/playing {
+  hold_to_market, play_two_breaks, shrink, start_order, start_ride, text_of,
+}
 import ../helpers/riders { skillful }
 import ../rules/bicycle { Controls }
 import ../rules/orders { Day }
@@ -25,7 +27,7 @@ test "a good ride hears each piece of advice once, in order" {
 
 test "a rider who takes the advice about a broken egg breaks no more" with test_tabs {
   tab = start_ride(road: "Oak Hollow")
-  tab.resize(400, 300)
+  shrink(tab)
   tab.key_down("space")
   expect becomes_true(15s, () => tab.has_text(css(".coach"), "Too hard! Lean back"))
   tab.key_down("left")
@@ -37,7 +39,7 @@ test "a rider who takes the advice about a broken egg breaks no more" with test_
 test "a rider who was leaning back is told to steer, even once she has sat up" with test_tabs {
   set_time_limit(120s)
   tab = start_ride(road: "Mill Boardwalk")
-  tab.resize(400, 300)
+  shrink(tab)
   for key in ["up", "space", "left"] { tab.key_down(key) }
   expect becomes_true(60s, () => text_of(tab, ".basket h2") == "5 eggs")
   expect text_of(tab, ".coach") == steer_around
@@ -48,7 +50,7 @@ test "a rider who was leaning back is told to steer, even once she has sat up" w
 
 test "a rider who was upright is told to lean back, even once she has" with test_tabs {
   tab = start_ride(road: "Oak Hollow")
-  tab.resize(400, 300)
+  shrink(tab)
   tab.key_down("space")
   expect becomes_true(15s, () => text_of(tab, ".basket h2") == "5 eggs")
   tab.key_down("left")
@@ -111,7 +113,7 @@ const too_late = "The bell has rung for this order. Pause, and start again."
 test "on Tuesday the cream is whipped, and then overdone, after the bell too" with test_tabs {
   set_time_limit(120s)
   tab = start_order("Tuesday")
-  tab.resize(400, 300)
+  shrink(tab)
   expect text_of(tab, "[role=timer]") == "Bell in 55 s"
   tab.key_down("space")
   expect becomes_true(50s, () => text_of(tab, ".meters") is "70 m to market" | "69 m to market")
@@ -196,7 +198,7 @@ const take_it = "Too few eggs! Take your second try."
 test "the coach suggests the second try that saves Saturday's order" with test_tabs {
   set_time_limit(120s)
   tab = start_order("Saturday")
-  tab.resize(400, 300)
+  shrink(tab)
   expect text_of(tab, ".order") == "Squire’s cook: Butter, 250 g · All 6 eggs · Bell at 52 s"
   for key in ["down", "space", "left"] { tab.key_down(key) }
   wait(49750ms)

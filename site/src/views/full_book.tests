@@ -1,6 +1,6 @@
 import test_tabs { BrowserTab, css, wait }
 import ../helpers/plans { follow_plan }
-import ../helpers/playing { color_in, open_book, strike, take_order, text_of }
+import ../helpers/playing { color_in, open_book, shrink, strike, take_order, text_of }
 import ../helpers/stamps { all_orders, fill }
 import ../rules/book { Book }
 import ../rules/orders { Order }
@@ -20,7 +20,7 @@ fn book_without(left: [Order]) -> Book {
 // Plays each tab's order with the keys of its plan, all at once.
 fn play_plans(rides: [(BrowserTab, Order)]) {
   for (tab, order) in rides {
-    tab.resize(400, 300)
+    shrink(tab)
     take_order(tab, order.day.title)
   }
 

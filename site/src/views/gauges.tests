@@ -1,5 +1,7 @@
 import test_tabs { BrowserTab, becomes_true, css, role, wait }
-import ../helpers/playing { color_in, row_of_marker, open_book, start_ride, take_order, text_of }
+import ../helpers/playing {
+  color_in, open_book, row_of_marker, shrink, start_ride, take_order, text_of,
+}
 import ../rules/bicycle { Controls }
 import ../rules/ride { Ride }
 import ../rules/road { Road }
@@ -42,7 +44,7 @@ test "the mark stands at 3.0 G on any screen" {
 test "at 3.0 G the needle meets the mark, and only at 3.1 G does it pass it and warn" {
   set_time_limit(120s)
   tab = start_ride(road: "Oak Hollow")
-  tab.resize(400, 300)
+  shrink(tab)
   tab.key_down("space")
   var readings = List<Int>(), eggs = "6 eggs"
 
@@ -102,7 +104,7 @@ test "when an egg breaks, the needle is past the mark" {
 test "an egg that breaks while the needle is sinking still gets its warning" {
   set_time_limit(120s)
   tab = start_ride()
-  tab.resize(400, 300)
+  shrink(tab)
   tab.key_down("space")
   tab.key_down("right")
 
@@ -119,7 +121,7 @@ test "an egg that breaks while the needle is sinking still gets its warning" {
 
 test "the cream lies flat in the close-up until she reaches the bumps" {
   tab = start_ride(road: "Oak Hollow")
-  tab.resize(400, 300)
+  shrink(tab)
   tab.key_down("space")
 
   // This spot is just under the surface, beside the glass.
@@ -134,7 +136,7 @@ test "the cream lies flat in the close-up until she reaches the bumps" {
 test "the jar shows each stage in turn" {
   set_time_limit(120s)
   tab = start_ride()
-  tab.resize(400, 300)
+  shrink(tab)
   tab.key_down("space")
   for done, label in ["Runny cream", "Thick cream", "Whipped cream", "Butter"] {
     expect becomes_true(25s, () => text_of(tab, ".jar h2") == label)

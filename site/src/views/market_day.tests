@@ -1,6 +1,7 @@
 import test_tabs { BrowserTab, becomes_true, css, wait }
 import ../helpers/playing {
-  color_in, hold_to_market, is_in_window, layout_in, ride_again, row_of_marker, start_ride, text_of,
+  color_in, hold_to_market, is_in_window, layout_in, ride_again, row_of_marker, shrink, start_ride,
+  text_of,
 }
 
 test "holding Space down Dairy Lane brings a small pat and every egg" with test_tabs {
@@ -108,7 +109,7 @@ test "a pad that was held to the end doesn't take Space from the buttons" with t
 
 fn arrive_in(width: Int, height: Int) -> BrowserTab {
   tab = start_ride(road: "Oak Hollow")
-  tab.resize(400, 300)
+  shrink(tab)
   for key in ["space", "right"] { tab.key_down(key) }
   wait(28s)
   tab.resize(width, height)

@@ -1,6 +1,8 @@
 import json
 import test_tabs { BrowserTab, css, wait }
-import ../helpers/playing { color_in, description_of, open_book, start_order, take_order, text_of }
+import ../helpers/playing {
+  color_in, description_of, open_book, shrink, start_order, take_order, text_of,
+}
 import ../helpers/stamps { fill }
 import ../rules/book { Book }
 
@@ -94,7 +96,7 @@ test "week 2's Friday has another map of Oak Hollow, and an earlier bell" {
 
 test "starting again keeps the order, and an abandoned ride records nothing" {
   tab = start_order("Friday")
-  tab.resize(400, 300)
+  shrink(tab)
   for keys in [["r"], ["p", "r"], ["p"]] {
     tab.key_down("space")
     wait(1250ms)

@@ -1,11 +1,13 @@
 import test_tabs { BrowserTab, BoundingBox, css, wait }
-import ../helpers/playing { every_window, is_in_window, open_game, start_ride, take_order, text_of }
+import ../helpers/playing {
+  every_window, is_in_window, shrink_but_fit, start_order, start_ride, text_of,
+}
 
 with test_tabs
 
 fn ride_a_little() -> BrowserTab {
   tab = start_ride()
-  tab.resize(600, 400)
+  shrink_but_fit(tab)
   tab.key_down("space")
   wait(2250ms)
   tab
@@ -55,7 +57,7 @@ fn hold_on_and_let_go(tab: BrowserTab, key: Str, is_paused: Bool) {
 test "no key that's held into a pause ends it, and none that's held out of one starts another" {
   set_time_limit(120s)
   tab = start_ride()
-  tab.resize(600, 400)
+  shrink_but_fit(tab)
   for key in ["p", "escape", "space", "enter", "m", "up", "down", "left", "right"] {
     tab.key_down(key)
     if not tab.is_visible("Ride on") { tab.click("Pause") }
@@ -98,9 +100,7 @@ test "R starts the road again, whether or not it's paused" {
 }
 
 fn pause_saturdays_ride(has_touch: Bool, width: Int, height: Int) -> BrowserTab {
-  tab = open_game(has_touch: has_touch)
-  tab.click("Open the order book")
-  take_order(tab, "Saturday")
+  tab = start_order("Saturday", has_touch: has_touch)
   tab.resize(width, height)
   if has_touch { tab.tap("Pause") } else { tab.press("p") }
   tab

@@ -1,8 +1,6 @@
 import test_tabs { BrowserTab, BoundingBox, becomes_true, css }
 import ../art/camera { expect_road_in_sight, riders_box, upright_phones }
-import ../helpers/playing {
-  every_window, is_in_window, open_game, start_order, take_order, text_of,
-}
+import ../helpers/playing { every_window, is_in_window, shrink, start_order, text_of }
 
 with test_tabs
 
@@ -67,17 +65,15 @@ fn expect_every_window_shows_it_all(tab: BrowserTab) -> List<BoundingBox> {
     riders.push(riders_box(tab, width, height))
   }
 
-  tab.resize(400, 300)
+  shrink(tab)
   riders
 }
 
 // Monday has the longest terms, and this ride brings the longest advice and the longest readings.
 test "in every window, a ride is whole and clear of the rider, and its words don't move her" {
   set_time_limit(300s)
-  tab = open_game(has_touch: each(false, true))
-  tab.click("Open the order book")
-  take_order(tab, "Monday")
-  tab.resize(400, 300)
+  tab = start_order("Monday", has_touch: each(false, true))
+  shrink(tab)
   tab.key_down("space")
   expect becomes_true(60s, () => tab.has_text(css(".coach"), "It’s thickening."))
   riders = expect_every_window_shows_it_all(tab)

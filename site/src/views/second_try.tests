@@ -1,7 +1,8 @@
 import test_tabs { BrowserTab, becomes_true, css, role, wait }
 import ../art/camera { expect_road_ahead_is_clear, upright_phones }
 import ../helpers/playing {
-  every_window, hold_to_market, play_two_breaks, row_of_marker, start_order, start_ride, text_of,
+  every_window, hold_to_market, play_two_breaks, row_of_marker, shrink, shrink_but_fit, start_order,
+  start_ride, text_of,
 }
 import ./riding { expect_nothing_is_covered }
 
@@ -38,7 +39,7 @@ fn wait_for_break(tab: BrowserTab) {
 // She leans back down Mill Boardwalk, but for a sprint from 150 m until an egg breaks.
 fn break_on_boardwalk() -> BrowserTab {
   tab = start_ride(road: "Mill Boardwalk")
-  tab.resize(400, 300)
+  shrink(tab)
   for key in ["space", "left"] { tab.key_down(key) }
   wait(49750ms)
   expect text_of(tab, ".jar p, .meters") == "250 of 250 g | 75 m to market" and not is_on_offer(tab)
@@ -140,7 +141,7 @@ test "a second finger takes her back to before the latest break, onto the track 
 test "a click takes it too, and so does a tap alone, or one that outlasts the pedal's finger" {
   set_time_limit(120s)
   tab = start_ride(road: "Oak Hollow")
-  tab.resize(600, 400)
+  shrink_but_fit(tab)
   break_in_the_wood(tab)
   match each(0..3) {
     0 => tab.click(button)
