@@ -1,7 +1,8 @@
 import test_tabs { BrowserTab, TestColor, css, open_tab, wait }
 import ./helpers/playing {
-  description_of, hold_to_market, layout_in, open_book, open_game, shrink_but_fit, start_ride,
+  description_of, hold_to_market, open_book, open_game, shrink_but_fit, start_ride,
 }
+import ./helpers/windows { layout_in, unlike_windows }
 
 with test_tabs
 
@@ -74,10 +75,9 @@ test "no screen's layout depends on the size that its window had before" {
     }
   }
 
-  windows = [(1536, 730), (1024, 698), (768, 954), (664, 390), (390, 664)]
-  for (width, height) in windows {
+  for (width, height) in unlike_windows {
     first = layout_in(tab, width, height)
-    for (other_width, other_height) in windows {
+    for (other_width, other_height) in unlike_windows {
       _ = layout_in(tab, other_width, other_height)
       expect layout_in(tab, width, height) == first
     }

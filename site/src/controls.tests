@@ -206,17 +206,6 @@ test "a mouse that's let go away from the pedal lets go of it" {
   expect tab.count(css(".held")) == 0
 }
 
-test "no pad or panel covers another, or leaves the screen" {
-  (width, height) = each((1280, 800), (800, 1000), (360, 640), (740, 360))
-  tab = start_ride()
-  tab.resize(width, height)
-  boxes = tab.bounding_boxes(css(".pad, .panel, .coach, .tools"))
-  for index, box in boxes {
-    expect boxes[..index].all(other => not other.overlaps(box))
-    expect 0.0 <= box.x <= F64(width) - box.width and 0.0 <= box.y <= F64(height) - box.height
-  }
-}
-
 test "the four pads make a cross, as the arrow keys do" {
   tab = start_ride()
   pads = ["Lean back", "Steer up", "Steer down", "Lean forward"].map(pad => tab.bounding_box(pad))

@@ -1,7 +1,6 @@
 // Helpers for the tests that play the game in a tab.
 import json
-import random
-import test_tabs { BrowserTab, BoundingBox, becomes_true, css, open_blank_tab, wait }
+import test_tabs { BrowserTab, becomes_true, css, open_blank_tab, wait }
 import ../rules/book { Book }
 import ./plans { Hand, Stroke, two_breaks }
 
@@ -102,29 +101,4 @@ pub fn play_two_breaks(tab: BrowserTab, after_each_second: fn(Int)) {
     wait(1s)
     after_each_second(second + 1)
   }
-}
-
-// Windows from the smallest up: those on each side of a size at which the layout changes, and some
-// that are drawn at random.
-pub fn every_window() -> List<(Int, Int)> {
-  var windows = List<(Int, Int)>(), rng = random.new(1)
-  for width in [320, 399, 400, 454, 479, 480, 640, 760, 761, 840, 841, 1280] {
-    for height in [320, 454, 520, 521, 639, 640, 700, width, width + 1] {
-      windows.push((width, height))
-    }
-  }
-
-  for _ in 0..40 { windows.push((320 + rng.below(1100), 320 + rng.below(800))) }
-  windows.filter(((width, height)) => width >= 480 or height >= 454)
-}
-
-pub fn is_in_window(box: BoundingBox, width: Int, height: Int) -> Bool {
-  0.0 <= box.x <= F64(width) - box.width and 0.0 <= box.y <= F64(height) - box.height
-}
-
-// Where the parts of any screen are, once it has been drawn in a window of this size.
-pub fn layout_in(tab: BrowserTab, width: Int, height: Int) -> List<BoundingBox> {
-  tab.resize(width, height)
-  wait(750ms)
-  tab.bounding_boxes(css(".panel, canvas, h1, button"))
 }

@@ -2,6 +2,7 @@ import test_tabs { BrowserTab, becomes_true, css, role, wait }
 import ../helpers/playing {
   color_in, open_book, row_of_marker, shrink, start_ride, take_order, text_of,
 }
+import ../helpers/windows { common_windows }
 import ../rules/bicycle { Controls }
 import ../rules/ride { Ride }
 import ../rules/road { Road }
@@ -35,7 +36,7 @@ fn place_on_bar(tab: BrowserTab, selector: Str) -> F64 {
 
 test "the mark stands at 3.0 G on any screen" {
   tab = start_ride()
-  for (width, height) in [(1280, 800), (390, 800), (740, 360)] {
+  for (width, height) in common_windows {
     tab.resize(width, height)
     expect place_on_bar(tab, ".limit").is_near(30.0, 0.05)
   }

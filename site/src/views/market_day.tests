@@ -1,8 +1,8 @@
 import test_tabs { BrowserTab, becomes_true, css, wait }
 import ../helpers/playing {
-  color_in, hold_to_market, is_in_window, layout_in, ride_again, row_of_marker, shrink, start_ride,
-  text_of,
+  color_in, hold_to_market, ride_again, row_of_marker, shrink, start_ride, text_of,
 }
+import ../helpers/windows { is_in_window, layout_in }
 
 test "holding Space down Dairy Lane brings a small pat and every egg" with test_tabs {
   set_time_limit(120s)

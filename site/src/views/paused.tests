@@ -1,7 +1,6 @@
-import test_tabs { BrowserTab, BoundingBox, css, wait }
-import ../helpers/playing {
-  every_window, is_in_window, shrink_but_fit, start_order, start_ride, text_of,
-}
+import test_tabs { BrowserTab, css, wait }
+import ../helpers/playing { shrink_but_fit, start_order, start_ride, text_of }
+import ../helpers/windows { every_window, is_in_window, is_inside }
 
 with test_tabs
 
@@ -104,11 +103,6 @@ fn pause_saturdays_ride(has_touch: Bool, width: Int, height: Int) -> BrowserTab 
   tab.resize(width, height)
   if has_touch { tab.tap("Pause") } else { tab.press("p") }
   tab
-}
-
-fn is_inside(inner: BoundingBox, outer: BoundingBox) -> Bool {
-  outer.x <= inner.x <= outer.x + outer.width - inner.width
-    and outer.y <= inner.y <= outer.y + outer.height - inner.height
 }
 
 fn expect_buttons_in_sight(tab: BrowserTab, width: Int, height: Int) {

@@ -1,36 +1,26 @@
 import test_tabs { BrowserTab, BoundingBox, becomes_true, css }
-import ../art/camera { expect_road_in_sight, riders_box, upright_phones }
-import ../helpers/playing { every_window, is_in_window, shrink, start_order, text_of }
+import ../helpers/playing { shrink, start_order, start_ride, text_of }
+import ../helpers/sightlines { expect_nothing_is_covered, riders_box }
+import ../helpers/windows { common_windows, every_window, short_windows }
 
 with test_tabs
 
-pub fn expect_nothing_is_covered(tab: BrowserTab, width: Int, height: Int) {
-  boxes = tab.bounding_boxes(css(".pad, .panel, .coach, .tools, .second-try"))
-  rider = riders_box(tab, width, height)
-  for index, box in boxes {
-    expect boxes[..index].all(other => not other.overlaps(box))
-    expect is_in_window(box, width, height) and not box.overlaps(rider)
-  }
-}
-
-test "an order's terms stay in sight on any screen, and hide nothing" {
-  tab = start_order("Wednesday")
-  expect text_of(tab, ".order") == "Grocer: Butter, 150 to 200 g · At least 5 eggs · Bell at 52 s"
-  for (width, height) in [(1280, 800), (800, 1000), (740, 360)] {
-    tab.resize(width, height)
-    expect_nothing_is_covered(tab, width, height)
+test "as a ride begins, its controls and any order's terms are in sight, and hide nothing" {
+  set_time_limit(120s)
+  is_order = each(false, true)
+  tab = if is_order { start_order("Wednesday") } else { start_ride() }
+  if is_order {
+    expect text_of(tab, ".order") == "Grocer: Butter, 150 to 200 g · At least 5 eggs · Bell at 52 s"
   }
 
-  for (width, height) in upright_phones {
+  for (width, height) in common_windows {
     tab.resize(width, height)
     expect_nothing_is_covered(tab, width, height)
-    expect_road_in_sight(tab, width, height)
   }
 }
 
 fn expect_short_screens_show_it_all(tab: BrowserTab) {
-  short = [(360, 512), (320, 454), (412, 500), (360, 521), (480, 320), (568, 320)]
-  for (width, height) in short {
+  for (width, height) in short_windows {
     tab.resize(width, height)
     expect_nothing_is_covered(tab, width, height)
     expect tab.bounding_box(css(".route")).width >= 120.0
@@ -58,7 +48,6 @@ fn expect_every_window_shows_it_all(tab: BrowserTab) -> List<BoundingBox> {
   for (width, height) in every_window() {
     tab.resize(width, height)
     expect_nothing_is_covered(tab, width, height)
-    if height > width { expect_road_in_sight(tab, width, height) }
     expect not tab.overflows_horizontally(css(".panel, .gauge h2, .panel p, .coach, button"))
     expect tab.bounding_boxes(css("button")).all(box => min(box.width, box.height) >= 44.0)
     expect tab.bounding_box(css(".route")).width >= 120.0

@@ -1,10 +1,10 @@
 import test_tabs { BrowserTab, becomes_true, css, role, wait }
-import ../art/camera { expect_road_ahead_is_clear, upright_phones }
 import ../helpers/playing {
-  every_window, hold_to_market, play_two_breaks, row_of_marker, shrink, shrink_but_fit, start_order,
-  start_ride, text_of,
+  hold_to_market, play_two_breaks, row_of_marker, shrink, shrink_but_fit, start_order, start_ride,
+  text_of,
 }
-import ./riding { expect_nothing_is_covered }
+import ../helpers/sightlines { expect_nothing_is_covered, expect_second_try_is_above_the_road }
+import ../helpers/windows { common_windows, every_window }
 
 with test_tabs
 
@@ -162,13 +162,11 @@ test "a click takes it too, and so does a tap alone, or one that outlasts the pe
 }
 
 fn expect_it_covers_nothing(tab: BrowserTab) {
-  wide = [(1280, 800), (1280, 640), (1024, 540), (800, 1000), (932, 430), (740, 360), (568, 320)]
-  for (width, height) in upright_phones[..] + wide + every_window() {
+  for (width, height) in common_windows + every_window() {
     tab.resize(width, height)
-    box = tab.bounding_box(css(".second-try"))
-    expect box.height >= 44.0
+    expect tab.bounding_box(css(".second-try")).height >= 44.0
     expect_nothing_is_covered(tab, width, height)
-    expect_road_ahead_is_clear(tab, box, width, height)
+    expect_second_try_is_above_the_road(tab, width, height)
   }
 }
 
