@@ -174,28 +174,6 @@ test "two fingers hold two pads, even if one slides off, until the touch is inte
   expect tab.count(css(".held")) == 0
 }
 
-test "each button of a ride takes a tap just once, however many fingers are on the pads" {
-  set_time_limit(120s)
-  tab = start_ride()
-  shrink_but_fit(tab)
-  for index, pad in ["Pedal", "Lean back"][..each(0, 1, 2)] {
-    tab.finger_down(pad, 20.0, 20.0, finger: index + 2)
-  }
-
-  expect tab.count(css("button:not(.pad)")) == 2
-  taps = [
-    ("Turn the sound off", "Turn the sound on"),
-    ("Turn the sound on", "Turn the sound off"),
-    ("Pause", "Ride on"),
-  ]
-
-  for (button, outcome) in taps {
-    tab.finger_down(button, 20.0, 20.0)
-    tab.finger_up()
-    expect tab.is_visible(outcome)
-  }
-}
-
 test "a mouse that's let go away from the pedal lets go of it" {
   tab = start_ride()
   tab.point_at("Pedal", 20.0, 20.0)

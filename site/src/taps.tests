@@ -1,6 +1,9 @@
 // Taps on the buttons of a ride, the pause and the stall, on a phone.
 import test_tabs { BrowserTab, becomes_true, css, role, wait }
-import ./helpers/playing { hold_to_market, shrink, start_order, start_ride, text_of }
+import ./helpers/playing {
+  break_in_the_wood, hold_to_market, shrink, shrink_but_fit, start_order, start_ride,
+  tap_with_second_finger, text_of,
+}
 
 with test_tabs
 
@@ -10,42 +13,57 @@ fn start_on_phone(road: Str) -> BrowserTab {
   tab
 }
 
-fn tap_with_second_finger(tab: BrowserTab, button: Str) {
-  tab.finger_down(button, 20.0, 20.0, finger: 2)
-  tab.finger_up(finger: 2)
+type Grip = no_pad | one_pad | two_pads | on_the_scenery | leaving_the_pedal
+
+// Where fingers rest all through a test's taps.
+fn resting_places(grip: Grip) -> List<Text> {
+  match grip {
+    :no_pad | :leaving_the_pedal => []
+    :one_pad => ["Pedal"]
+    :two_pads => ["Pedal", "Lean back"]
+    :on_the_scenery => [css(".clearing")]
+  }
 }
 
-fn tap_while_leaving_the_pedal(tab: BrowserTab, button: Str) {
-  tab.finger_down("Pedal", 20.0, 20.0)
-  tab.finger_down(button, 20.0, 20.0, finger: 2)
+fn tap_with(tab: BrowserTab, grip: Grip, button: Str) {
+  if grip == :leaving_the_pedal { tab.finger_down("Pedal", 20.0, 20.0, finger: 2) }
+  tab.finger_down(role(:button, button), 20.0, 20.0)
+  if grip == :leaving_the_pedal { tab.finger_up(finger: 2) }
   tab.finger_up()
-  tab.finger_up(finger: 2)
 }
 
-fn tap_while_resting_on_the_scenery(tab: BrowserTab, button: Str) {
-  tab.finger_down(css(".riding"), 200.0, 400.0)
-  tap_with_second_finger(tab, button)
-  tab.finger_up()
-}
+// A laptop's screen can be touched too, though it tells the page that it has a mouse.
+test "a ride's buttons take one tap after another, each just once, with any grip on the pads" {
+  set_time_limit(300s)
+  (is_phone, grip) = (each(true, false), each(Grip.all))
+  tab = if is_phone { start_on_phone("Oak Hollow") } else { start_ride(road: "Oak Hollow") }
+  if not is_phone { shrink_but_fit(tab) }
+  expect tab.count(css("button:not(.pad)")) == 2
+  break_in_the_wood(tab)
+  for index, place in resting_places(grip) { tab.finger_down(place, 20.0, 20.0, finger: index + 2) }
 
-test "the sound's button takes a tap as the pedal is let go, or while a finger rests" {
-  tab = start_on_phone("Dairy Lane")
-  tap_while_leaving_the_pedal(tab, "Turn the sound off")
-  expect tab.is_visible("Turn the sound on")
-  tap_while_resting_on_the_scenery(tab, "Turn the sound on")
-  expect tab.is_visible("Turn the sound off")
-}
+  tap_with(tab, grip, "Second try")
+  expect text_of(tab, ".basket h2") == "6 eggs" and tab.count(css("button.second-try")) == 0
 
-test "Pause takes those taps too, and they press nothing in the pause" {
-  tab = start_on_phone("Dairy Lane")
-  if each(false, true) {
-    tap_while_leaving_the_pedal(tab, "Pause")
-  } else {
-    tap_while_resting_on_the_scenery(tab, "Pause")
+  // The keys are still heard, though the button has gone.
+  tab.key_down("right")
+  expect tab.count(css(".lean_forward.held")) == 1
+  expect tab.count(css(".held"))
+    == 1 + resting_places(grip).count(place => place != css(".clearing"))
+
+  for (button, outcome) in [
+    ("Turn the sound off", "Turn the sound on"),
+    ("Turn the sound on", "Turn the sound off"),
+    ("Pause", "Ride on"),
+  ] {
+    tap_with(tab, grip, button)
+    expect tab.is_visible(outcome)
   }
 
+  // Neither that tap nor the fingers that were resting press anything more.
+  for index, _ in resting_places(grip) { tab.finger_up(finger: index + 2) }
   wait(1s)
-  expect tab.is_visible("Ride on")
+  expect tab.is_visible("Ride on") and tab.count(css("[aria-label='Turn the sound off']")) == 1
 }
 
 test "she can ride on with the pedal's finger still down, which then doesn't pedal" {

@@ -102,3 +102,26 @@ pub fn play_two_breaks(tab: BrowserTab, after_each_second: fn(Int)) {
     after_each_second(second + 1)
   }
 }
+
+// This returns within a frame of the break.
+pub fn wait_for_break(tab: BrowserTab) {
+  eggs = text_of(tab, ".basket h2")
+  for _ in 0..60 {
+    wait(250ms)
+    if text_of(tab, ".basket h2") != eggs { return }
+  }
+
+  panic("no egg broke")
+}
+
+// The first roots of Oak Hollow are soon reached, and break an egg.
+pub fn break_in_the_wood(tab: BrowserTab) {
+  tab.key_down("space")
+  wait_for_break(tab)
+  tab.key_up("space")
+}
+
+pub fn tap_with_second_finger(tab: BrowserTab, button: Str) {
+  tab.finger_down(button, 20.0, 20.0, finger: 2)
+  tab.finger_up(finger: 2)
+}

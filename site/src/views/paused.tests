@@ -68,15 +68,6 @@ test "no key that's held into a pause ends it, and none that's held out of one s
   }
 }
 
-test "one thumb can pause while the other pedals" {
-  tab = start_ride()
-  tab.finger_down("Pedal", 20.0, 20.0)
-  tab.finger_down("Pause", 20.0, 20.0, finger: 2)
-  tab.finger_up(finger: 2)
-  tab.finger_up()
-  expect tab.is_visible("Ride on")
-}
-
 test "leaving the tab pauses the ride" {
   tab = ride_a_little()
   tab.hide()

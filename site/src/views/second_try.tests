@@ -1,7 +1,7 @@
 import test_tabs { BrowserTab, becomes_true, css, role, wait }
 import ../helpers/playing {
-  hold_to_market, play_two_breaks, row_of_marker, shrink, shrink_but_fit, start_order, start_ride,
-  text_of,
+  break_in_the_wood, hold_to_market, play_two_breaks, row_of_marker, shrink, shrink_but_fit,
+  start_order, start_ride, tap_with_second_finger, text_of, wait_for_break,
 }
 import ../helpers/sightlines { expect_nothing_is_covered, expect_second_try_is_above_the_road }
 import ../helpers/windows { common_windows, every_window }
@@ -25,17 +25,6 @@ fn shift_weight(tab: BrowserTab, from: Str, to: Str) {
   tab.key_down(to)
 }
 
-// This returns within a frame of the break.
-fn wait_for_break(tab: BrowserTab) {
-  eggs = text_of(tab, ".basket h2")
-  for _ in 0..60 {
-    wait(250ms)
-    if text_of(tab, ".basket h2") != eggs { return }
-  }
-
-  panic("no egg broke")
-}
-
 // She leans back down Mill Boardwalk, but for a sprint from 150 m until an egg breaks.
 fn break_on_boardwalk() -> BrowserTab {
   tab = start_ride(road: "Mill Boardwalk")
@@ -49,13 +38,6 @@ fn break_on_boardwalk() -> BrowserTab {
   expect readings(tab) == "5 eggs | 69 m to market | Bell in 9 s" and tab.is_visible(button)
   shift_weight(tab, "right", "left")
   tab
-}
-
-// The first roots of Oak Hollow are soon reached, and break an egg.
-fn break_in_the_wood(tab: BrowserTab) {
-  tab.key_down("space")
-  wait_for_break(tab)
-  tab.key_up("space")
 }
 
 test "B takes her back with her egg and without her seconds, and the delivery counts" {
@@ -126,8 +108,7 @@ test "a second finger takes her back to before the latest break, onto the track 
   play_two_breaks(tab, _ => {})
   expect readings(tab) == "4 eggs | 12 m to market | Bell in 16 s"
   expect row_of_marker(tab, length: 180.0) == 2
-  tab.finger_down(button, 20.0, 20.0, finger: 2)
-  tab.finger_up(finger: 2)
+  tap_with_second_finger(tab, button)
   expect readings(tab) == "5 eggs | 26 m to market | Bell in 16 s"
   expect text_of(tab, ".held") == "Pedal hold Space"
 
@@ -138,22 +119,12 @@ test "a second finger takes her back to before the latest break, onto the track 
   expect text_of(tab, ".breaks") == "An egg broke at 152 m."
 }
 
-test "a click takes it too, and so does a tap alone, or one that outlasts the pedal's finger" {
+test "a click takes it too" {
   set_time_limit(120s)
   tab = start_ride(road: "Oak Hollow")
   shrink_but_fit(tab)
   break_in_the_wood(tab)
-  match each(0..3) {
-    0 => tab.click(button)
-    1 => tab.tap(button)
-    else => {
-      tab.finger_down("Pedal", 20.0, 20.0)
-      tab.finger_down(button, 20.0, 20.0, finger: 2)
-      tab.finger_up()
-      tab.finger_up(finger: 2)
-    }
-  }
-
+  tab.click(button)
   expect text_of(tab, ".basket h2") == "6 eggs" and not is_on_offer(tab)
 
   // The keys are still heard, though the button has gone with the focus.
