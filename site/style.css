@@ -35,9 +35,10 @@ canvas { display: block; contain: size; aspect-ratio: auto; }
 
 .panel { border-radius: 16px; background: var(--paper); box-shadow: 0 3px 0 #3b2a2033; }
 
-/* An ordinary ride and an order each have a receipt. */
-.receipt { display: grid; grid-template-columns: 1fr auto; gap: 6px 0; font-variant-numeric: tabular-nums; }
-.receipt :is(dt, dd) { color: var(--ink); font-size: 0.95rem; font-weight: normal; }
+/* An ordinary ride and an order each have a journey, a record and a receipt. */
+.journey, .record { margin: 0; color: var(--faint-ink); }
+.receipt { margin: 0; display: grid; grid-template-columns: 1fr auto; gap: 6px 0; font-variant-numeric: tabular-nums; }
+.receipt :is(dt, dd) { margin: 0; color: var(--ink); font-size: 0.95rem; font-weight: normal; }
 .receipt dd { text-align: end; }
 .receipt .total { padding-top: 6px; border-top: 2px dashed #d9c69c; font: bold 1.5rem var(--font-heading); }
 

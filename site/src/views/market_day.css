@@ -18,16 +18,6 @@
 .stall { width: 100%; height: 100%; min-height: 410px; border-radius: 12px; }
 
 .results { display: flex; flex-direction: column; gap: 10px; }
-h1, p, dl, dt, dd, ul, li { margin: 0; padding: 0; }
-h1 { color: var(--red); font-size: 1.65rem; font-style: italic; line-height: 1.15; outline: none; }
-.journey, .record { color: var(--faint-ink); }
-
-.rosettes li { display: flex; align-items: center; gap: 8px; min-height: 26px; color: var(--faint-ink); }
-.rosettes span { display: flex; font-size: 1.2rem; }
-.rosettes .won { color: var(--ink); font-weight: bold; }
-
-footer { display: grid; grid-template-columns: 1fr 1fr; gap: 8px; margin-top: auto; }
-footer :global(button) { min-height: 44px; }
 
 @media (max-width: 760px) {
   .market { grid-template-columns: minmax(0, 1fr); padding: 12px; }

@@ -53,6 +53,9 @@ pub fn customers_remark(order: Order, delivery: Delivery) -> Str {
 }
 
 pub view OrderResults(order: Order, delivery: Delivery) {
+  <p class="journey">
+    "{order.day.customer}, {order.day.title} of week {order.week} · {order.day.country.title}"
+  </p>
   <dl class="terms">
     for term in Term.all {
       is_met = order.is_met(term, delivery)

@@ -3,13 +3,11 @@ import ../game
 import ./tap_button { TapButton }
 
 pub view WayBack(takes_touch: Bool = true) {
-  if game.order is some(order) {
-    <TapButton takes_touch={takes_touch} on.press={game.open_book(order.week)}>
-      "Back to the book"
-    </TapButton>
-  } else {
-    <TapButton takes_touch={takes_touch} on.press={game.go_back_to_dairy()}>
-      "Choose a road"
-    </TapButton>
-  }
+  <TapButton takes_touch={takes_touch} on.press={go_back()}>
+    if game.order is none { "Choose a road" } else { "Back to the book" }
+  </TapButton>
+}
+
+fn go_back() {
+  if game.order is some(order) { game.open_book(order.week) } else { game.go_back_to_dairy() }
 }
