@@ -41,13 +41,14 @@ pub fn Delivery.jar_pence(self) -> Int {
 
 pub fn Delivery.egg_pence(self) -> Int { @eggs * pence_per_egg }
 
-pub fn Delivery.seconds_to_spare(self) -> Int { max(bell_seconds - @seconds, 0) }
+// `bell` is when the bell rings, which is `bell_seconds` unless an order has its own.
+pub fn Delivery.seconds_early(self, bell: Int) -> Int { max(bell - @seconds, 0) }
 
 pub fn Delivery.tip_pence(self) -> Int {
   // The customer ordered butter, so hurrying there with cream earns no tip.
   claim (result > 0) == (@stage == :butter and @seconds < 60)
 
-  if @stage == :butter { @seconds_to_spare() * tip_per_second } else { 0 }
+  if @stage == :butter { @seconds_early(bell_seconds) * tip_per_second } else { 0 }
 }
 
 pub fn Delivery.total_pence(self) -> Int { @jar_pence() + @egg_pence() + @tip_pence() }

@@ -80,9 +80,9 @@ pub fn Order.is_filled_by(self, delivery: Delivery) -> Bool {
   @is_met(:jar, delivery) and @is_met(:eggs, delivery) and @is_met(:bell, delivery)
 }
 
-pub fn Order.seconds_early(self, delivery: Delivery) -> Int { max(@bell() - delivery.seconds, 0) }
-
-pub fn Order.tip_for(self, delivery: Delivery) -> Int { @seconds_early(delivery) * tip_per_second }
+pub fn Order.tip_for(self, delivery: Delivery) -> Int {
+  delivery.seconds_early(@bell()) * tip_per_second
+}
 
 pub fn Order.pay_for(self, delivery: Delivery) -> Size {
   spec price = 100 * [4, 5, 6, 6, 8, 10][Int(@day)]

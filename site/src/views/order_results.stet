@@ -71,7 +71,7 @@ pub view OrderResults(order: Order, delivery: Delivery) {
     if order.is_filled_by(delivery) {
       <dt>"Order filled"</dt>
       <dd>{pounds(order.day.price)}</dd>
-      <dt>"{order.seconds_early(delivery)} s early at {tip_per_second}p"</dt>
+      <dt>"{delivery.seconds_early(order.bell())} s early at {tip_per_second}p"</dt>
       <dd>{pounds(order.tip_for(delivery))}</dd>
     } else {
       <dt>"Order not filled"</dt>

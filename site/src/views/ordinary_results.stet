@@ -34,6 +34,8 @@ pub fn remark_on(delivery: Delivery) -> Text {
 }
 
 view Receipt(delivery: Delivery) {
+  seconds_early = delivery.seconds_early(market.bell_seconds)
+
   <dl class="receipt">
     <dt>
       if delivery.stage == :butter {
@@ -48,10 +50,10 @@ view Receipt(delivery: Delivery) {
     <dt>
       if delivery.stage != :butter {
         "No tip without butter"
-      } else if delivery.seconds_to_spare() == 0 {
+      } else if seconds_early == 0 {
         "No tip after the bell"
       } else {
-        "Tip, {delivery.seconds_to_spare()} s early at {market.tip_per_second}p"
+        "Tip, {seconds_early} s early at {market.tip_per_second}p"
       }
     </dt>
     <dd>{pounds(delivery.tip_pence())}</dd>

@@ -3,6 +3,7 @@ import icons { Icon }
 import ../art/camera { past_rider }
 import ../art/route
 import ../game
+import ../rules/market { delivery_of }
 import ../sounds
 import ./canvas { Canvas }
 import ./coach { Coach }
@@ -64,13 +65,13 @@ view SoundButton() {
 }
 
 view Progress() {
-  live to_spare = game.bell - game.ride.seconds()
+  live seconds_early = delivery_of(game.ride).seconds_early(game.bell)
 
   <div class="panel progress">
     <p>
       <span class="meters"><b>"{game.ride.meters_to_go()} m"</b>" to market"</span>
-      <span role="timer" class.late={@to_spare <= 10}>
-        if @to_spare > 0 { "Bell in " <b>"{@to_spare} s"</b> } else { "The bell has rung" }
+      <span role="timer" class.late={@seconds_early <= 10}>
+        if @seconds_early > 0 { "Bell in " <b>"{@seconds_early} s"</b> } else { "The bell has rung" }
       </span>
     </p>
     <Canvas
