@@ -14,7 +14,7 @@ const steer_around = "Too hard, even leaning back! Steer ↑ ↓ around the bigg
 test "a good ride hears each piece of advice once, in order" {
   var ride = Ride(Road(:lane)), heard = List<Text>()
   while not ride.has_arrived() {
-    opening = advice_for(ride).words().list()[..2].join(" ")
+    opening = ordinary_advice(ride).words().list()[..2].join(" ")
     if heard.last() != opening { heard.push(opening) }
     ride.tick(skillful(ride))
   }
@@ -72,9 +72,9 @@ fn ride_with_coach(road: Road, choose: fn(Int) -> Controls) -> List<F64> {
     lean = leans.last() else continue
     if ride.bicycle.distance > broke_at + 10.0 { continue }
     if ride.eggs.whole == 0 {
-      expect advice_for(ride).starts_with("That was the last egg.")
+      expect ordinary_advice(ride).starts_with("That was the last egg.")
     } else {
-      expect advice_for(ride) == (if lean < -0.5 { steer_around } else { lean_back })
+      expect ordinary_advice(ride) == (if lean < -0.5 { steer_around } else { lean_back })
     }
   }
 
@@ -139,7 +139,7 @@ fn ride_order_with_coach(order: Order, choose: fn(Int) -> Controls) -> List<Text
     ride.tick(Controls { ..choose(ride.ticks), is_pedaling: true })
     if ride.ticks % 20 != 0 { continue }
     jar = max(Int(ride.jar.cream.stage), ride.jar.cream.butter_grams())
-    ordinary = advice_for(ride)
+    ordinary = ordinary_advice(ride)
     expected: Text = if jar > most {
       overdone
     } else if ride.eggs.whole < order.day.eggs {
@@ -154,7 +154,7 @@ fn ride_order_with_coach(order: Order, choose: fn(Int) -> Controls) -> List<Text
       ordinary.replace("a full pat", "{least} g")
     }
 
-    expect advice_for(ride, order: order) == expected
+    expect advice_for_order(ride, order, none) == expected
     if heard.last() != expected { heard.push(expected) }
   }
 
@@ -232,11 +232,10 @@ test "a second try is suggested only in place of too few eggs, before the bell, 
     _ = outing.tick(Controls { ..move, is_pedaling: true })
     if outing.ride.ticks % 20 != 0 { continue }
     eggs = outing.offer()?.snapshot.eggs.whole else continue
-    usual = advice_for(outing.ride, order: order)
+    usual = advice_for_order(outing.ride, order, none)
     helps =
       usual == too_few_eggs and eggs >= order.day.eggs and outing.ride.seconds() < order.bell()
-    expect advice_for(outing.ride, order: order, eggs_on_offer: eggs)
-      == (if helps { take_it } else { usual })
+    expect advice_for_order(outing.ride, order, eggs) == (if helps { take_it } else { usual })
   }
 }
 
@@ -244,13 +243,13 @@ test "no second try is suggested for an overdone jar, or once the bell rings" {
   var ride = Ride(Road(:wood))
   while ride.seconds() < 52 {
     if ride.eggs.whole < 6 {
-      expect advice_for(ride, order: Order { week: 1, day: :saturday }, eggs_on_offer: 6) == take_it
+      expect advice_for_order(ride, Order { week: 1, day: :saturday }, 6) == take_it
     }
 
     ride.tick(Controls { is_pedaling: ride.bicycle.distance < 150.0 })
   }
 
   expect [Day.saturday, Day.thursday].map(day => {
-    advice_for(ride, order: Order { week: 1, day }, eggs_on_offer: 6)
+    advice_for_order(ride, Order { week: 1, day }, 6)
   }) == [too_few_eggs, overdone]
 }
