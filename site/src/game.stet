@@ -111,7 +111,7 @@ task run_ride {
 
 fn tick() {
   (asked, bell_at) = (controls.current, @bell)
-  for happening in @outing.tick(asked, bell: bell_at) {
+  for happening in @outing.tick(asked, bell_at) {
     @shouts.react(happening, @ride.ticks)
     sounds.play(happening)
   }

@@ -2,7 +2,6 @@
 import ./bicycle { Controls, wheelbase }
 import ./cream { Stage }
 import ./jar { room }
-import ./market { bell_seconds }
 import ./ride { Ride }
 import ./surface { Surface }
 
@@ -18,12 +17,8 @@ pub type Happening =
 // A lump that meets the glass more slowly than this is only rolling against it.
 const softest_thump = 0.2
 
-// Passes one tick of the ride, and says what happened in it.
-pub fn watch_tick(
-  edit ride: Ride,
-  controls: Controls,
-  bell: Int = bell_seconds,
-) -> List<Happening> {
+// Passes one tick of the ride, and says what happened in it. The bell rings at `bell` seconds.
+pub fn watch_tick(edit ride: Ride, controls: Controls, bell: Int) -> List<Happening> {
   claim if (old ride).after_tick(controls) returns plain { identical(ride, plain) }
   claim ride.ticks == old ride.ticks + 1 or ride.ticks == old ride.ticks == 0
   claim ride.eggs.whole <= old ride.eggs.whole

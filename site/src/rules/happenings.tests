@@ -1,5 +1,5 @@
 import ./bicycle { Lean }
-import ./market { delivery_of }
+import ./market { bell_seconds, delivery_of }
 import ./ticks { ticks_per_second }
 import ./orders { Order }
 import ./road { Road }
@@ -7,7 +7,7 @@ import ./road { Road }
 fn story_of(lean: Lean) -> List<Happening> {
   var ride = Ride(Road(:wood)), story = List<Happening>()
   while not ride.has_arrived() {
-    story.append(watch_tick(edit ride, Controls { is_pedaling: true, lean }))
+    story.append(watch_tick(edit ride, Controls { is_pedaling: true, lean }, bell_seconds))
   }
 
   story
@@ -33,7 +33,8 @@ test "each egg, each root and the bell are told once" {
 
 test "the bell rings in the very tick in which the tip is lost" {
   var ride = Ride(Road(:wood)), tip = 0
-  while not watch_tick(edit ride, Controls { is_pedaling: true, lean: :back }).has(:bell) {
+  while not watch_tick(edit ride, Controls { is_pedaling: true, lean: :back }, bell_seconds)
+      .has(:bell) {
     expect not ride.has_arrived()
     tip = delivery_of(ride).tip_pence()
   }
@@ -46,8 +47,7 @@ test "an order's bell rings once, in the very tick in which she becomes late" {
   order = Order { week: each(1, 4), day: :friday }
   var ride = Ride(order.road()), rings = 0
   while not ride.has_arrived() {
-    happened =
-      watch_tick(edit ride, Controls { is_pedaling: true, lean: :back }, bell: order.bell())
+    happened = watch_tick(edit ride, Controls { is_pedaling: true, lean: :back }, order.bell())
     if happened.has(:bell) { rings += 1 }
     expect rings == (if order.is_met(:bell, delivery_of(ride)) { 0 } else { 1 })
   }

@@ -1,7 +1,6 @@
 // A ride together with its one second try.
 import ./bicycle { Controls }
 import ./happenings { Happening, watch_tick }
-import ./market { bell_seconds }
 import ./ride { Ride, Snapshot }
 import ./road { Road, Track }
 import ./ticks { ticks_per_second }
@@ -71,8 +70,8 @@ pub fn Outing.offer(self) -> Waypoint? {
   if is_over or @taken_at is not none { none } else { latest.way_back }
 }
 
-// Passes one tick of the ride, and says what happened in it.
-pub fn Outing.tick(edit self, controls: Controls, bell: Int = bell_seconds) -> List<Happening> {
+// Passes one tick of the ride, and says what happened in it. The bell rings at `bell` seconds.
+pub fn Outing.tick(edit self, controls: Controls, bell: Int) -> List<Happening> {
   // The ride goes just as it would if there were no second try.
   claim if (old @ride).after_tick(controls) returns plain { identical(@ride, plain) }
   claim @taken_at == old @taken_at
@@ -98,7 +97,7 @@ pub fn Outing.tick(edit self, controls: Controls, bell: Int = bell_seconds) -> L
   @recent.push_back(Waypoint { snapshot: @ride.snapshot(), track: controls.track })
 
   eggs_before = @ride.eggs.whole
-  happened = watch_tick(edit @ride, controls, bell: bell)
+  happened = watch_tick(edit @ride, controls, bell)
   if @ride.eggs.whole < eggs_before {
     @latest_break = Break { ticks: @ride.ticks, way_back: @recent[0] }
   }

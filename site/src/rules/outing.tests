@@ -1,24 +1,24 @@
 import ../helpers/plans { two_breaks }
 import ./jar { micrometers_between }
-import ./market { EggCount, Rosette, delivery_of }
+import ./market { EggCount, Rosette, bell_seconds, delivery_of }
 import ./trace { Sample, Trace }
 
 const sitting_back = Controls { is_pedaling: true, lean: :back }
 const sprinting = Controls { is_pedaling: true, lean: :forward }
 
 fn Outing.ride_for(edit self, ticks: Int, controls: Controls) {
-  for _ in 0..ticks { _ = @tick(controls) }
+  for _ in 0..ticks { _ = @tick(controls, bell_seconds) }
 }
 
 fn Outing.break_an_egg(edit self, controls: Controls) {
-  while not @tick(controls).has(:broken_egg) { expect not @ride.has_arrived() }
+  while not @tick(controls, bell_seconds).has(:broken_egg) { expect not @ride.has_arrived() }
 }
 
 // She leans back down Mill Boardwalk until the pat is full, and sprints from 150 m.
 fn boardwalk_break() -> Outing {
   var outing = Outing(Road(:boardwalk))
   while outing.ride.bicycle.distance < 150.0 {
-    _ = outing.tick(sitting_back)
+    _ = outing.tick(sitting_back, bell_seconds)
     expect outing.offer() is none and outing.take_second_try() is none
     expect outing.ride.bicycle.distance < 140.0 or outing.ride.jar.cream.butter_grams() == 250
   }
@@ -38,7 +38,7 @@ test "a second try saves the egg and costs the seconds, and the delivery counts"
   expect (F64(outing.ride.ticks) / 240.0).is_near(52.0, 0.5)
   expect outing.ride.eggs.whole == 6 and outing.offer() is none
 
-  while not outing.ride.has_arrived() { _ = outing.tick(sitting_back) }
+  while not outing.ride.has_arrived() { _ = outing.tick(sitting_back, bell_seconds) }
   delivery = delivery_of(outing.ride)
   expect (delivery.grams, delivery.eggs, delivery.total_pence()) == (250, 6, 740)
   expect Rosette.all.filter(rosette => delivery.wins(rosette)) == [:butter, :eggs]
@@ -64,7 +64,10 @@ test "arriving ends the offer" {
   var outing = Outing(Road(:lane)), was_on_offer = false
   while not outing.ride.has_arrived() {
     was_on_offer = outing.offer() is not none
-    _ = outing.tick(if outing.ride.bicycle.distance < 235.0 { sitting_back } else { sprinting })
+    _ = outing.tick(
+      if outing.ride.bicycle.distance < 235.0 { sitting_back } else { sprinting },
+      bell_seconds,
+    )
   }
 
   expect was_on_offer and outing.take_second_try() is none
@@ -75,7 +78,7 @@ test "after two breaks she goes back to before the latest, and the first egg sta
   for second, controls in two_breaks.steps() {
     expect second < 37 or outing.ride.jar.cream.butter_grams() == 250
     for _ in 0..240 {
-      if outing.tick(controls).has(:broken_egg) { breaks.push(outing.ride.ticks) }
+      if outing.tick(controls, bell_seconds).has(:broken_egg) { breaks.push(outing.ride.ticks) }
       if outing.ride.ticks == 9719 { then = outing.ride }
     }
   }
@@ -86,7 +89,10 @@ test "after two breaks she goes back to before the latest, and the first egg sta
   expect outing.ride.bicycle == then.bicycle
   expect outing.ride.eggs.whole == 5 and outing.ride.ticks == 44 * 240
 
-  while not outing.ride.has_arrived() { _ = outing.tick(Controls { ..sitting_back, track: 0 }) }
+  while not outing.ride.has_arrived() {
+    _ = outing.tick(Controls { ..sitting_back, track: 0 }, bell_seconds)
+  }
+
   expect outing.ride.trace.meters_of_breaks() == then.trace.meters_of_breaks()
   expect then.trace.meters_of_breaks() == [152] and then.meters_to_go() == 26
 }
@@ -111,7 +117,7 @@ test "however she rides, she and her trace go back as if the last ticks were str
     controls = Controls { ..move, is_pedaling: true }
     (before, load) = (outing.ride.snapshot(), outing.ride.jar.load)
     meter = before.bicycle.distance.floor().to_int_clamped().to_size_clamped()
-    _ = outing.tick(controls)
+    _ = outing.tick(controls, bell_seconds)
     clock += 1
     if not has_tried { plain.tick(controls) }
     eggs_broken = before.eggs.whole - outing.ride.eggs.whole

@@ -229,7 +229,7 @@ test "a second try is suggested only in place of too few eggs, before the bell, 
   var outing = Outing(order.road())
   while not outing.ride.has_arrived() {
     move = moves.get(outing.ride.ticks / 400 % (moves.size + 1)) else Controls {}
-    _ = outing.tick(Controls { ..move, is_pedaling: true })
+    _ = outing.tick(Controls { ..move, is_pedaling: true }, order.bell())
     if outing.ride.ticks % 20 != 0 { continue }
     eggs = outing.offer()?.snapshot.eggs.whole else continue
     usual = advice_for_order(outing.ride, order, none)
