@@ -5,14 +5,14 @@ import ./controls { move_for_key }
 import ./game { Phase }
 import ./sounds
 
-pub type Order = pause | restart | mute | second_try
+pub type CommandId = pause | restart | mute | second_try
 
-const pausing = Command { id: Order.pause, label: "Pause", keys: "p" }
-const restarting = Command { id: Order.restart, label: "Start the road again", keys: "r" }
-const muting = Command { id: Order.mute, label: "Turn the sound off or on", keys: "m" }
-const retrying = Command { id: Order.second_try, label: "Take the second try", keys: "b" }
+const pausing = Command { id: CommandId.pause, label: "Pause", keys: "p" }
+const restarting = Command { id: CommandId.restart, label: "Start the road again", keys: "r" }
+const muting = Command { id: CommandId.mute, label: "Turn the sound off or on", keys: "m" }
+const retrying = Command { id: CommandId.second_try, label: "Take the second try", keys: "b" }
 
-pub fn available_in(phase: Phase) -> List<Command<Order>> {
+pub fn available_in(phase: Phase) -> List<Command<CommandId>> {
   match phase {
     :choosing | :in_book => []
     :riding => [pausing, restarting, muting, retrying]
@@ -21,7 +21,7 @@ pub fn available_in(phase: Phase) -> List<Command<Order>> {
   }
 }
 
-fn order_for(event: KeyEvent, phase: Phase) -> Order? {
+fn command_for(event: KeyEvent, phase: Phase) -> CommandId? {
   if event.repeat { return none }
 
   // A move goes by a key's place and a command by its letter, so on some keyboards a key is both.
@@ -45,8 +45,8 @@ fn is_of_another_alphabet(typed: Char) -> Bool {
 }
 
 pub fn hear(event: KeyEvent) {
-  order = order_for(event, game.phase) else return
-  match order {
+  command = command_for(event, game.phase) else return
+  match command {
     :pause => if game.phase == :paused { game.resume() } else { game.pause() }
     :restart => game.start_again()
     :mute => sounds.toggle()

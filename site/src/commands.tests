@@ -2,28 +2,29 @@
 
 test "on a Colemak keyboard, steering down doesn't start the road again" {
   event = KeyEvent { key: "r", code: "KeyS" }
-  expect order_for(event, :riding) is none
-  expect order_for(event, :paused) == :restart
+  expect command_for(event, :riding) is none
+  expect command_for(event, :paused) == :restart
 }
 
-test "on any keyboard, a key in a ride either moves her or gives its letter's order" {
-  (key, order) = each(("p", Order.pause), ("r", Order.restart), ("m", Order.mute))
+test "on any keyboard, a key in a ride either moves her or gives its letter's command" {
+  (key, command) = each(("p", CommandId.pause), ("r", CommandId.restart), ("m", CommandId.mute))
   for place in "ABCDEFGHIJKLMNOPQRSTUVWXYZ".chars {
     event = KeyEvent { key, code: "Key{place}" }
-    expect order_for(event, :riding) == (if place is 'W' | 'A' | 'S' | 'D' { none } else { order })
-    expect order_for(event, :paused) == order
+    expect command_for(event, :riding)
+      == (if place is 'W' | 'A' | 'S' | 'D' { none } else { command })
+    expect command_for(event, :paused) == command
   }
 }
 
 test "on a Cyrillic keyboard, P, R and M go by their places" {
-  expect order_for(KeyEvent { key: "з", code: "KeyP" }, :riding) == :pause
-  expect order_for(KeyEvent { key: "к", code: "KeyR" }, :riding) == :restart
-  expect order_for(KeyEvent { key: "ь", code: "KeyM" }, :riding) == :mute
+  expect command_for(KeyEvent { key: "з", code: "KeyP" }, :riding) == :pause
+  expect command_for(KeyEvent { key: "к", code: "KeyR" }, :riding) == :restart
+  expect command_for(KeyEvent { key: "ь", code: "KeyM" }, :riding) == :mute
 }
 
 test "on a Dvorak keyboard, they go by their letters" {
-  expect order_for(KeyEvent { key: "l", code: "KeyP" }, :riding) is none
-  expect order_for(KeyEvent { key: "p", code: "KeyR" }, :riding) == :pause
+  expect command_for(KeyEvent { key: "l", code: "KeyP" }, :riding) is none
+  expect command_for(KeyEvent { key: "p", code: "KeyR" }, :riding) == :pause
 }
 
 test "a letter of any other alphabet does just what a QWERTY keyboard's key does in its place" (
@@ -39,28 +40,28 @@ test "a letter of any other alphabet does just what a QWERTY keyboard's key does
     for place in "ABCDEFGHIJKLMNOPQRSTUVWXYZ".chars {
       letter = if shift { place } else { place.lower_ascii() }
       qwerty = KeyEvent { key: "{letter}", code: "Key{place}", shift, ctrl, repeat }
-      expect order_for(KeyEvent { ..qwerty, key }, phase) == order_for(qwerty, phase)
+      expect command_for(KeyEvent { ..qwerty, key }, phase) == command_for(qwerty, phase)
     }
 
-    expect order_for(KeyEvent { key, code: "BracketLeft" }, phase) is none
+    expect command_for(KeyEvent { key, code: "BracketLeft" }, phase) is none
   }
 }
 
 test "no other key goes by its place" {
   code = each("KeyP", "KeyR", "KeyM")
   for key in ["l", "é", "ř", "ß", "ı", "ơ", "ə", ";", "№", "€", "٣", "\u{301}", "Dead", ""] {
-    expect order_for(KeyEvent { key, code }, :riding) is none
+    expect command_for(KeyEvent { key, code }, :riding) is none
   }
 }
 
 test "B goes by its letter, or by its place in another alphabet, and works only as she rides" (
   phase: Phase,
 ) {
-  expected = if phase == :riding { Order.second_try } else { none }
+  expected = if phase == :riding { CommandId.second_try } else { none }
   for (key, code) in [("b", "KeyB"), ("b", "KeyN"), ("и", "KeyB")] {
-    expect order_for(KeyEvent { key, code }, phase) == expected
+    expect command_for(KeyEvent { key, code }, phase) == expected
   }
 
   // Dvorak has an X in B's place.
-  expect order_for(KeyEvent { key: "x", code: "KeyB" }, phase) is none
+  expect command_for(KeyEvent { key: "x", code: "KeyB" }, phase) is none
 }

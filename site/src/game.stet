@@ -10,7 +10,7 @@ import ./sounds
 import ./speaker { Speaker }
 import ./rules/road { Road, Track }
 
-// After a stall that's longer than this, the ride loses time rather than leaping ahead.
+// If a frame takes longer than this, the ride loses time rather than leaping ahead.
 const longest_frame_seconds = 0.25
 
 pub type Phase = choosing | in_book | riding | paused | at_market
@@ -105,7 +105,7 @@ task run_ride {
   if @order is some(order) {
     records.enter_order(order, delivery_of(@ride))
   } else {
-    records.enter(@ride.road.country, delivery_of(@ride))
+    records.enter_on_road(@ride.road.country, delivery_of(@ride))
   }
 }
 

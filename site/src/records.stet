@@ -6,15 +6,16 @@ import ./rules/market { Delivery, Rosette }
 import ./rules/orders { Order }
 import ./rules/road { Country }
 
-live saved = storage.slot("bests", Map<Text, Best>())
+live saved_road_bests = storage.slot("bests", Map<Text, Best>())
 
-pub live rosettes_won =
-  Rosette.all.filter(rosette => { @saved.value.any((_, best) => best.rosettes.has(rosette)) })
+pub live rosettes_won = Rosette.all.filter(rosette => {
+  @saved_road_bests.value.any((_, best) => best.rosettes.has(rosette))
+})
 
-pub fn best_on(country: Country) -> Best? { @saved.value.get(country.name) }
+pub fn best_on(country: Country) -> Best? { @saved_road_bests.value.get(country.name) }
 
-pub fn enter(country: Country, delivery: Delivery) {
-  @saved.change(bests => bests.get_or_insert(country.name, Best {}).add(delivery))
+pub fn enter_on_road(country: Country, delivery: Delivery) {
+  @saved_road_bests.change(bests => bests.get_or_insert(country.name, Best {}).add(delivery))
 }
 
 live saved_book = storage.slot("book", Book())

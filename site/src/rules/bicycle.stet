@@ -89,8 +89,11 @@ pub fn Bicycle.roll(edit self, road: Road, controls: Controls) {
   }
 
   // The end that carries the rider slams into the bumps, and the other floats over them.
-  @rear.roll_onto(road.bump_height(@across, @distance), 1100.0 * (-0.5 * @lean).exp())
-  @front.roll_onto(road.bump_height(@across, @distance + wheelbase), 280.0 * (1.3 * @lean).exp())
+  @rear.roll_onto(road.height_under_wheel(@across, @distance), 1100.0 * (-0.5 * @lean).exp())
+  @front.roll_onto(
+    road.height_under_wheel(@across, @distance + wheelbase),
+    280.0 * (1.3 * @lean).exp(),
+  )
 }
 
 // The lump can knock her as far as a verge, just inside the edge of an outer track.

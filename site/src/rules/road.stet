@@ -54,7 +54,7 @@ pub fn Road.is_smooth_under(self, across: F64, distance: F64) -> Bool {
 }
 
 // The height of the bumps under a wheel. `across` is a track's number, or lies between two.
-pub fn Road.bump_height(self, across: F64, distance: F64) -> F64 {
+pub fn Road.height_under_wheel(self, across: F64, distance: F64) -> F64 {
   claim if @is_smooth_under(across, distance) { identical(result, 0.0) }
 
   far = across.floor().to_int_clamped(0, track_count - 2)

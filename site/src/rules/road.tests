@@ -26,18 +26,19 @@ test "the ground has no cliffs" {
   across = each(0.0, 1.0, 2.0)
   for centimeter in 0..27_000 {
     here = F64(centimeter) / 100.0
-    expect road.bump_height(across, here).is_near(road.bump_height(across, here + 0.01), 0.005)
+    expect road.height_under_wheel(across, here)
+      .is_near(road.height_under_wheel(across, here + 0.01), 0.005)
   }
 }
 
 test "a wheel between two tracks feels some of each" {
-  on_root = Road(:wood).bump_height(0.0, 12.75)
+  on_root = Road(:wood).height_under_wheel(0.0, 12.75)
   expect on_root > 0.09
-  expect Road(:wood).bump_height(each(-0.3, 0.049), 12.75) == on_root
+  expect Road(:wood).height_under_wheel(each(-0.3, 0.049), 12.75) == on_root
 
   // This is a quarter of the way from one track's margin to the other's.
-  expect Road(:wood).bump_height(0.275, 12.75).is_near(on_root * 0.75, 1e-9)
-  expect Road(:wood).bump_height(each(0.951, 1.0, 1.049), 12.75) == 0.0
+  expect Road(:wood).height_under_wheel(0.275, 12.75).is_near(on_root * 0.75, 1e-9)
+  expect Road(:wood).height_under_wheel(each(0.951, 1.0, 1.049), 12.75) == 0.0
 }
 
 test "the slope is that of the hills that are drawn" {

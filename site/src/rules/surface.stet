@@ -25,11 +25,11 @@ pub fn Surface.height(self, distance: F64) -> F64 {
     :roots => hump(((across - 0.15) / 0.7).clamp(0.0, 1.0))
   }
 
-  shape * @bump_height(bumps.floor().to_int_clamped())
+  shape * @peak_of_bump(bumps.floor().to_int_clamped())
 }
 
 // Bumps are numbered from the start of the road, and no two neighbors are quite alike.
-pub fn Surface.bump_height(self, bump: Int) -> F64 {
+pub fn Surface.peak_of_bump(self, bump: Int) -> F64 {
   @tallest * (0.85 + 0.15 * (F64(bump) * 2.4).sin())
 }
 

@@ -199,7 +199,7 @@ test "the coach suggests the second try that saves Saturday's order" with test_t
   set_time_limit(120s)
   tab = start_order("Saturday")
   shrink(tab)
-  expect text_of(tab, ".order") == "Squire’s cook: Butter, 250 g · All 6 eggs · Bell at 52 s"
+  expect text_of(tab, ".ride-terms") == "Squire’s cook: Butter, 250 g · All 6 eggs · Bell at 52 s"
   for key in ["down", "space", "left"] { tab.key_down(key) }
   wait(49750ms)
   expect text_of(tab, ".coach, .meters") == "{thats_the_order} | 44 m to market"

@@ -193,5 +193,5 @@ test "the jar's gauge marks what each order wants, and nothing in an ordinary ri
   }
 
   for button in ["Choose a road", "Ride Dairy Lane"] { tab.click(button) }
-  expect tab.count(css(".wanted, .order")) == 0
+  expect tab.count(css(".wanted, .ride-terms")) == 0
 }

@@ -28,7 +28,7 @@ button { min-height: 44px; white-space: nowrap; }
   padding: 0;
 }
 
-.order {
+.order-card {
   display: grid;
   grid-template: "day ride" "road ride" "terms terms" 1fr "map map" "pay pay" / minmax(0, 1fr) auto;
   align-items: start;
@@ -39,10 +39,10 @@ button { min-height: 44px; white-space: nowrap; }
   background: white;
 }
 
-.order:hover, .order:focus-within { border-color: #f0b81e; }
-.order h2 { grid-area: day; font-size: 1.1rem; line-height: 1.3; }
-.order i { color: var(--red); font-weight: normal; }
-.order button { grid-area: ride; min-width: 68px; color: var(--ink); background: var(--butter); font-weight: bold; }
+.order-card:hover, .order-card:focus-within { border-color: #f0b81e; }
+.order-card h2 { grid-area: day; font-size: 1.1rem; line-height: 1.3; }
+.order-card i { color: var(--red); font-weight: normal; }
+.order-card button { grid-area: ride; min-width: 68px; color: var(--ink); background: var(--butter); font-weight: bold; }
 .road { grid-area: road; color: var(--faint-ink); font-size: 0.8rem; }
 .terms { grid-area: terms; font-size: 0.85rem; }
 .map { grid-area: map; width: 100%; height: 18px; margin: 2px 0; }
@@ -62,7 +62,7 @@ button { min-height: 44px; white-space: nowrap; }
 
 @media (max-width: 760px) {
   .book { gap: 6px; margin-top: 8px; padding: 10px; }
-  .order { padding: 5px 6px 4px 8px; }
+  .order-card { padding: 5px 6px 4px 8px; }
   .terms { font-size: 0.8rem; }
   .map { height: 15px; }
 }

@@ -71,7 +71,7 @@ view OrderCard(order: Order) {
   day = order.day
   road = order.road()
 
-  <li class="order {day.name}" on.pointerenter={game.look_down(road)}>
+  <li class="order-card {day.name}" on.pointerenter={game.look_down(road)}>
     <h2>{day.title} " " <i>{day.customer}</i></h2>
     <button
       aria-label="Ride {day.title}’s order"

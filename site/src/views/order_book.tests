@@ -22,7 +22,7 @@ fn three_stamps() -> Book {
 
 test "a fresh book has week 1's six orders, and no stamps" {
   tab = open_book()
-  expect tab.texts(css(".order h2")) == [
+  expect tab.texts(css(".order-card h2")) == [
     "Monday Baker", "Tuesday Confectioner", "Wednesday Grocer", "Thursday Tea room",
     "Friday Innkeeper", "Saturday Squire’s cook",
   ]
@@ -54,7 +54,7 @@ test "week 2 says what opens it, until another tab fills a fourth order" {
   turn_to(tab, 2)
   expect text_of(tab, ".closed")
     == "Fill 4 different orders of week 1 to open week 2. You have filled 3."
-  expect tab.count(css(".order")) == 0
+  expect tab.count(css(".order-card")) == 0
 
   fill(edit book, 1, :monday, early: 15)
   fill(edit book, 1, :friday, early: 3)

@@ -79,7 +79,7 @@ test "at the stall P and M do nothing, and R starts the same order again" with t
   expect tab.screen() == at_the_stall
 
   tab.press("r")
-  expect text_of(tab, ".order, .meters")
+  expect text_of(tab, ".ride-terms, .meters")
     == "Baker: Butter, 200 g or more · At least 4 eggs · Bell at 60 s | 225 m to market"
   expect tab.is_visible("Turn the sound off")
   for key in ["p", "m"] { tab.press(key) }

@@ -65,9 +65,9 @@
   translate: max(-50%, var(--past-rider) - 50vw);
 }
 
-.order { grid-area: terms; margin: 8px 0 0; padding: 4px 14px; }
-.order b { color: var(--red); }
-.compact .order { padding: 2px 8px; font-size: 0.8rem; line-height: 1.25; }
+.ride-terms { grid-area: terms; margin: 8px 0 0; padding: 4px 14px; }
+.ride-terms b { color: var(--red); }
+.compact .ride-terms { padding: 2px 8px; font-size: 0.8rem; line-height: 1.25; }
 
 .tools { grid-area: top; place-self: start center; display: flex; gap: var(--spare); }
 .tools-below-coach .tools { grid-area: coach; place-self: start end; margin-top: var(--below-coach); }

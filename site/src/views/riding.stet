@@ -39,7 +39,7 @@ pub view Riding() {
     <div class="clearing"></div>
     <Gauges/>
     if game.order is some(order) {
-      <p class="panel note order"><b>"{order.day.customer}: "</b><Terms order={order}/></p>
+      <p class="panel note ride-terms"><b>"{order.day.customer}: "</b><Terms order={order}/></p>
     }
     <Coach/>
     <SecondTry/>

@@ -10,7 +10,7 @@ test "as a ride begins, its controls and any order's terms are in sight, and hid
   is_order = each(false, true)
   tab = if is_order { start_order("Wednesday") } else { start_ride() }
   if is_order {
-    expect text_of(tab, ".order") == "Grocer: Butter, 150 to 200 g · At least 5 eggs · Bell at 52 s"
+    expect text_of(tab, ".ride-terms") == "Grocer: Butter, 150 to 200 g · At least 5 eggs · Bell at 52 s"
   }
 
   for (width, height) in common_windows {
@@ -24,7 +24,7 @@ fn expect_short_screens_show_it_all(tab: BrowserTab) {
     tab.resize(width, height)
     expect_nothing_is_covered(tab, width, height)
     expect tab.bounding_box(css(".route")).width >= 120.0
-    expect tab.bounding_box(css(".order span", text: "Butter, 250 g")).height < 20.0
+    expect tab.bounding_box(css(".ride-terms span", text: "Butter, 250 g")).height < 20.0
   }
 }
 
