@@ -1,9 +1,10 @@
 // All six customers, cheering a full order book under a fall of confetti.
 import ../rules/orders { Day }
 import ./customers
+import ./palette { red }
 import ./pen { Pen, Placing, jitter }
 
-const confetti_colors = ["#b8382e", "#f0b81e", "#356a9c", "#4f8f55"]
+const confetti_colors = [red, "#f0b81e", "#356a9c", "#4f8f55"]
 
 pub fn draw(pen: Pen, seconds: F64) {
   pen.wash("#ffe88f", "#fff6d2", pen.height)

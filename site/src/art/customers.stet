@@ -1,6 +1,7 @@
 // Whoever minds the stall: the order's customer, or the gentleman who buys an ordinary ride's
 // butter.
 import ../rules/orders { Day }
+import ./palette { red }
 import ./pen { Pen, Placing, ink }
 
 const linen = "#fffaf0"
@@ -51,7 +52,7 @@ fn draw_clothes(pen: Pen, day: Day?) {
   match day {
     none => {
       pen.fill("M-14-134L0-96l14-38z", linen)
-      pen.fill("M0-124l-11-6v12l22-12v12z", "#b8382e")
+      pen.fill("M0-124l-11-6v12l22-12v12z", red)
     }
     some(:monday) => {
       // He has a loaf under his arm.

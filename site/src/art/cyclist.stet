@@ -5,13 +5,14 @@ import ../rules/ride { Ride }
 import ../rules/vector { Vector }
 import ./camera { ground_y }
 import ./cargo
+import ./palette { red }
 import ./pen { Pen, Placing, ink }
 
 const wheel_radius = 33.0
 const crank = Vector(47.0, -29.0)
 const grip = Vector(78.0, -114.0)
 
-const paint = "#b8382e"
+const paint = red
 const steel = "#69707a"
 const skin = "#f0bd96"
 const dress = "#356a9c"

@@ -1,7 +1,11 @@
-// Each road has its own weather: a spring morning, a summer noon and an autumn afternoon.
+// The colors that several pictures share.
 import ../rules/road { Road }
 import ../rules/surface { Surface }
 
+// style.css has this as `--red`.
+pub const red = "#b8382e"
+
+// Each road has its own weather: a spring morning, a summer noon and an autumn afternoon.
 pub data Palette {
   sky: Str,
   haze: Str,

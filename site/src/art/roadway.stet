@@ -2,7 +2,7 @@
 import ../rules/road { Road, Track, track_count }
 import ../rules/surface { Surface }
 import ./camera { Camera, ground_y }
-import ./palette { palette_of }
+import ./palette { palette_of, red }
 import ./pen { Pen, Placing, curve, jitter }
 
 const far_edge = -0.6
@@ -34,7 +34,7 @@ pub fn draw_mark(pen: Pen, road: Road, track: Track, distance: F64) {
   arrowhead = "M-14-13L22 0L-22 13L-10 0z"
   pen.place(Placing { x: ahead * 100.0, y: ground_y(road, ahead, F64(track)) }, () => {
     pen.stroke(arrowhead, "#fffaf0", 7.0)
-    pen.fill(arrowhead, "#b8382e")
+    pen.fill(arrowhead, red)
   })
 }
 

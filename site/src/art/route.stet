@@ -2,7 +2,7 @@
 import ../rules/ride { Ride }
 import ../rules/road { Road, Track, track_count }
 import ../rules/surface { patch_length }
-import ./palette { surface_color }
+import ./palette { red, surface_color }
 import ./pen { Pen }
 
 pub fn draw_map(pen: Pen, road: Road) {
@@ -51,5 +51,5 @@ pub fn draw_progress(pen: Pen, ride: Ride) {
   y = pen.height * (ride.bicycle.across + 0.5) / F64(track_count)
   pen.box(0.0, 0.0, x, pen.height, "#fffaeeaa")
   pen.disc(x, y, pen.height / 5.0, "#ffffff")
-  pen.disc(x, y, pen.height / 7.0, "#b8382e")
+  pen.disc(x, y, pen.height / 7.0, red)
 }

@@ -8,7 +8,7 @@ import ../rules/ride { Ride }
 import ./buildings
 import ./cargo
 import ./customers
-import ./palette { palette_of }
+import ./palette { palette_of, red }
 import ./pen { Pen, Placing, jitter }
 
 const wall_colors = ["#f3dfc0", "#e8c4ad", "#d9dcc3"]
@@ -16,7 +16,7 @@ const wall_colors = ["#f3dfc0", "#e8c4ad", "#d9dcc3"]
 pub table rosette_color(rosette: Rosette) -> Literal {
   :butter => "#e0a410"
   :eggs   => "#356a9c"
-  :bell   => "#b8382e"
+  :bell   => red
 }
 
 pub fn draw(pen: Pen, ride: Ride, order: Order?, seconds: F64) {

@@ -4,7 +4,7 @@ import ../rules/cream { Stage }
 import ../rules/eggs { Jolt, describe_jolt, jolt_limit }
 import ../rules/trace { Trace }
 import ./cargo
-import ./palette { surface_color }
+import ./palette { red, surface_color }
 import ./pen { Pen, Placing, ink }
 
 // These are in pixels from the top of the canvas.
@@ -15,7 +15,6 @@ const jolt_top = 118.0
 const jolt_base = 178.0
 pub const chart_height = 198
 
-const red = "#b8382e"
 const faint_ink = "#6f5a48"
 
 // Cream's own colors are too pale to show on paper.
