@@ -60,5 +60,5 @@ b { color: var(--red); }
   .bar .needle { background: #4f8f55; }
   .over .needle { background: #e0342a; }
   .bar .limit { background: CanvasText; }
-  .over { outline: 5px solid #e0342a; outline-offset: -5px; }
+  .over { outline: 5px solid CanvasText; outline-offset: -5px; }
 }
