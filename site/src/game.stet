@@ -30,7 +30,11 @@ pub var week: Week = 1
 // She can't steer until she rolls, so meanwhile the road shows which track she has picked.
 pub live marked_track: Track? = {
   track = controls.current.track
-  if @phase is :riding | :paused and @ride.bicycle.is_standing_off(track) { track } else { none }
+  if @phase is :riding | :paused and @ride.rig.bicycle.is_standing_off(track) {
+    track
+  } else {
+    none
+  }
 }
 
 // Puts a fresh jar and basket at the start of a road.

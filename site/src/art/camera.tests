@@ -32,7 +32,7 @@ const riders_outline = [
 ]
 
 fn expect_within_reach(ride: Ride) {
-  (road, bicycle) = (ride.road, ride.bicycle)
+  (road, bicycle) = (ride.road, ride.rig.bicycle)
   rear = ground_y(road, bicycle.distance, bicycle.across)
     - 100.0 * max(bicycle.rear.height, bicycle.rear.ground)
   front = ground_y(road, bicycle.distance + wheelbase, bicycle.across)
@@ -84,13 +84,13 @@ test "an upright phone draws the cobbles that are 7 m ahead" with test_tabs {
   for _ in 0..2 {
     wait(1250ms)
     for _ in 0..ticks_per_second * 5 / 4 { ride.tick(Controls { is_pedaling: true }) }
-    camera = following(390.0, 800.0, clearing_in(tab), ride.road, ride.bicycle.distance)
-    (x, y) = on_screen(camera, ride.road, ride.bicycle.distance + last_meter_in_sight, 2.0)
+    camera = following(390.0, 800.0, clearing_in(tab), ride.road, ride.rig.bicycle.distance)
+    (x, y) = on_screen(camera, ride.road, ride.rig.bicycle.distance + last_meter_in_sight, 2.0)
     color = tab.color_at(css(".scene"), x, y)
     seen.push(color.r - color.b < 10)
   }
 
-  expect 12.0 < ride.bicycle.distance + last_meter_in_sight < 15.0
+  expect 12.0 < ride.rig.bicycle.distance + last_meter_in_sight < 15.0
   expect seen == [false, true]
 }
 

@@ -18,7 +18,7 @@ const skin = "#f0bd96"
 const dress = "#356a9c"
 
 pub fn draw(pen: Pen, ride: Ride) {
-  bicycle = ride.bicycle
+  bicycle = ride.rig.bicycle
   x = bicycle.distance * 100.0
   rear_ground = ground_y(ride.road, bicycle.distance, bicycle.across)
   front_ground = ground_y(ride.road, bicycle.distance + wheelbase, bicycle.across)
@@ -38,7 +38,7 @@ pub fn draw(pen: Pen, ride: Ride) {
       Placing { x: -22.0, y: -75.0, turn: 2.0 * ride.jar.load.x },
       () => cargo.draw_jar(pen, ride.jar),
     )
-    pen.place(Placing { x: 124.0, y: -78.0 }, () => cargo.draw_basket(pen, ride.eggs.whole))
+    pen.place(Placing { x: 124.0, y: -78.0 }, () => cargo.draw_basket(pen, ride.rig.eggs.whole))
     draw_leg(pen, pose.hip, bicycle.crank_angle, "#fffaf0")
     draw_body(pen, pose, ride)
   })
@@ -116,7 +116,7 @@ fn draw_leg(pen: Pen, hip: Vector, crank_angle: F64, stocking: Str) {
 
 fn draw_body(pen: Pen, pose: Pose, ride: Ride) {
   // She lags a little behind the bicycle's bounce.
-  bounce = (5.0 * ride.bicycle.rear.climb).clamp(-7.0, 5.0)
+  bounce = (5.0 * ride.rig.bicycle.rear.climb).clamp(-7.0, 5.0)
   shoulder = pose.shoulder + Vector(0.0, bounce * 0.5)
   head = shoulder + (shoulder - pose.hip) * 0.3 + Vector(2.0, -12.0)
   apron = Vector(10.0, 4.0)
@@ -131,7 +131,7 @@ fn draw_body(pen: Pen, pose: Pose, ride: Ride) {
     "#fffaf0",
     7.0,
   )
-  pen.place(Placing { x: head.x, y: head.y, turn: 0.15 * ride.bicycle.lean }, () => {
+  pen.place(Placing { x: head.x, y: head.y, turn: 0.15 * ride.rig.bicycle.lean }, () => {
     draw_head(pen, ride, bounce)
   })
 
@@ -141,8 +141,8 @@ fn draw_body(pen: Pen, pose: Pose, ride: Ride) {
 }
 
 fn draw_head(pen: Pen, ride: Ride, bounce: F64) {
-  wind = ride.bicycle.speed / 7.0
-  flutter = 4.0 * wind * (ride.bicycle.distance * 3.0).sin()
+  wind = ride.rig.bicycle.speed / 7.0
+  flutter = 4.0 * wind * (ride.rig.bicycle.distance * 3.0).sin()
   pen.stroke(
     "M-10 2q-10 8 {-8.0 - 22.0 * wind} {26.0 - 20.0 * wind + flutter + bounce}",
     "#8a4526",
@@ -154,7 +154,7 @@ fn draw_head(pen: Pen, ride: Ride, bounce: F64) {
   pen.disc(4.0, 6.0, 3.2, "#e8917c")
   pen.disc(9.0, 0.0, 1.6, ink)
 
-  is_startled = ride.eggs.settling_ticks > 0
+  is_startled = ride.rig.eggs.settling_ticks > 0
   if is_startled {
     pen.oval(10.0, 9.0, 2.2, 3.0, ink)
   } else {

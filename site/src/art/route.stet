@@ -47,8 +47,8 @@ fn describe_bumps(road: Road, track: Track) -> Text {
 
 pub fn draw_progress(pen: Pen, ride: Ride) {
   draw_map(pen, ride.road)
-  x = pen.width * ride.bicycle.distance / ride.road.length()
-  y = pen.height * (ride.bicycle.across + 0.5) / F64(track_count)
+  x = pen.width * ride.rig.bicycle.distance / ride.road.length()
+  y = pen.height * (ride.rig.bicycle.across + 0.5) / F64(track_count)
   pen.box(0.0, 0.0, x, pen.height, "#fffaeeaa")
   pen.disc(x, y, pen.height / 5.0, "#ffffff")
   pen.disc(x, y, pen.height / 7.0, red)

@@ -23,17 +23,17 @@ pub fn draw(
   shouts: Exclamations,
   seconds: F64,
 ) {
-  camera = following(pen.width, pen.height, clearing, ride.road, ride.bicycle.distance)
+  camera = following(pen.width, pen.height, clearing, ride.road, ride.rig.bicycle.distance)
   landscape.draw(pen, camera, ride.road, seconds)
   camera.shoot(pen, () => {
     roadway.draw(pen, camera, ride.road)
     draw_ends_of_road(pen, camera, ride.road, day, seconds)
     if marked is some(track) {
-      roadway.draw_mark(pen, ride.road, track, ride.bicycle.distance)
+      roadway.draw_mark(pen, ride.road, track, ride.rig.bicycle.distance)
     }
 
     cyclist.draw(pen, ride)
-    (distance, across) = (ride.bicycle.distance, ride.bicycle.across)
+    (distance, across) = (ride.rig.bicycle.distance, ride.rig.bicycle.across)
     rear_wheel = Placing { x: distance * 100.0, y: ground_y(ride.road, distance, across) }
     pen.place(rear_wheel, () => shouts.draw(pen, ride.ticks))
   })

@@ -117,7 +117,9 @@ pub fn follow_plan(order: Order) -> (Ride, List<Stroke?>) {
   var ride = Ride(order.road()), hand = Hand {}, strokes: List<Stroke?> = [some(:press("space"))]
   while not ride.has_arrived() {
     if ride.ticks > 0 and ride.ticks % ticks_per_choice == 0 {
-      strokes.push(hand.reach_for(steps[(ride.bicycle.distance / 6.0).floor().to_int_clamped()]))
+      strokes.push(
+        hand.reach_for(steps[(ride.rig.bicycle.distance / 6.0).floor().to_int_clamped()])
+      )
     }
 
     ride.tick(hand.controls)

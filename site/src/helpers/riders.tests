@@ -25,7 +25,7 @@ pub fn ride_to_market(road: Road, choose: fn(Ride) -> Controls) -> Ride {
 // She seeks bumps until the butter is all gathered, and then avoids them.
 pub fn skillful(ride: Ride) -> Controls {
   wants_bumps = ride.jar.cream.butter_grams() < 250
-  here = ride.bicycle.nearest_track()
+  here = ride.rig.bicycle.nearest_track()
   var track = here
   for other in max(here - 1, 0)..min(here + 2, track_count) {
     gain = rough_meters(ride, other) - rough_meters(ride, track)
@@ -48,5 +48,5 @@ fn rough_meters(ride: Ride, track: Track) -> Int {
 
 // The surface at each of the next meters of a track.
 fn ahead(ride: Ride, track: Track, meters: Size) -> List<Surface> {
-  List.filled_by(meters, meter => ride.road.surface(track, ride.bicycle.distance + F64(meter)))
+  List.filled_by(meters, meter => ride.road.surface(track, ride.rig.bicycle.distance + F64(meter)))
 }

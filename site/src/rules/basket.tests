@@ -28,14 +28,14 @@ test "all through a ride, the jolt is what the basket's heights say that it is" 
   controls = Controls { is_pedaling: true, lean: each(Lean.back, Lean.upright, Lean.forward) }
   var last_rise = 0.0, hardest_drop = 0.0, hardest_lift = 0.0
   while not ride.has_arrived() {
-    height = ride.basket.height
+    height = ride.rig.basket.height
     ride.tick(controls)
-    rise = ride.basket.height - height
+    rise = ride.rig.basket.height - height
     gravities = (rise - last_rise) / tick_seconds / tick_seconds / 9.8
-    expect (F64(ride.basket.jolt) / 10.0).is_near(gravities.abs(), 0.050_001)
+    expect (F64(ride.rig.basket.jolt) / 10.0).is_near(gravities.abs(), 0.050_001)
 
     // This is far inside the speeds that the claim about the jolt covers.
-    expect ride.basket.climb.abs() < 5.0
+    expect ride.rig.basket.climb.abs() < 5.0
     last_rise = rise
     hardest_drop = min(hardest_drop, gravities)
     hardest_lift = max(hardest_lift, gravities)
@@ -46,8 +46,8 @@ test "all through a ride, the jolt is what the basket's heights say that it is" 
 
 test "the basket is jolted by the front wheel, before the rear one meets the bump" {
   var ride = Ride(Road(:wood))
-  while ride.bicycle.rear.ground == 0.0 { ride.tick(Controls { is_pedaling: true, track: 0 }) }
-  expect ride.basket.needle > 10 and ride.bicycle.rear.height < 0.001
+  while ride.rig.bicycle.rear.ground == 0.0 { ride.tick(Controls { is_pedaling: true, track: 0 }) }
+  expect ride.rig.basket.needle > 10 and ride.rig.bicycle.rear.height < 0.001
 }
 
 test "the needle rests on a jolt for half a second, and then sinks to nothing" {

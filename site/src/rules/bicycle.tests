@@ -10,18 +10,18 @@ test "wherever she stops, no steering changes the jar or the basket" (
 ) {
   var ride = Ride(road)
   while ride.jar.cream.percent_through(stage) < 10 { ride.tick(skillful(ride)) }
-  while ride.bicycle.speed > 0.0 { ride.tick(Controls {}) }
+  while ride.rig.bicycle.speed > 0.0 { ride.tick(Controls {}) }
   for (lean, track) in moves {
     for _ in 0..ticks_per_second / 4 {
-      (distance, across) = (ride.bicycle.distance, ride.bicycle.across)
+      (distance, across) = (ride.rig.bicycle.distance, ride.rig.bicycle.across)
       var steered = copy ride
       steered.tick(Controls { lean, track })
       ride.tick(Controls { lean })
 
       // A lump may still nudge her along.
-      if ride.bicycle.distance > distance { continue }
-      expect steered.bicycle.across == across
-      expect steered.jar == ride.jar and steered.basket == ride.basket
+      if ride.rig.bicycle.distance > distance { continue }
+      expect steered.rig.bicycle.across == across
+      expect steered.jar == ride.jar and steered.rig.basket == ride.rig.basket
     }
   }
 }
@@ -46,14 +46,14 @@ test "at any crawl she reaches the next track, but not within a quarter of a met
 test "from 1 m/s up, steering and the lump's knocks are at full strength" {
   var ride = Ride(Road(:boardwalk)), total_across = 0.0
   while ride.meters_to_go() > 1 {
-    is_pedaling = ride.bicycle.speed < 1.3 or ride.seconds() / 4 % 2 == 0
+    is_pedaling = ride.rig.bicycle.speed < 1.3 or ride.seconds() / 4 % 2 == 0
     track = if ride.seconds() < 1 { 1 } else { [0, 2, 1, 2, 0, 1][ride.ticks / 150 % 6] }
     ride.tick(Controls { is_pedaling, track })
-    expect ride.seconds() < 1 or ride.bicycle.speed >= 1.0
-    total_across += ride.bicycle.across
+    expect ride.seconds() < 1 or ride.rig.bicycle.speed >= 1.0
+    total_across += ride.rig.bicycle.across
   }
 
-  expect (ride.ticks, ride.jar.cream.butter_grams(), ride.eggs.whole) == (20_065, 250, 4)
+  expect (ride.ticks, ride.jar.cream.butter_grams(), ride.rig.eggs.whole) == (20_065, 250, 4)
   expect total_across.is_near(20_048.910_937, 1e-6)
 }
 

@@ -21,10 +21,10 @@ const softest_thump = 0.2
 pub fn watch_tick(edit ride: Ride, controls: Controls, bell: Int) -> List<Happening> {
   claim if (old ride).after_tick(controls) returns plain { identical(ride, plain) }
   claim ride.ticks == old ride.ticks + 1 or ride.ticks == old ride.ticks == 0
-  claim ride.eggs.whole <= old ride.eggs.whole
+  claim ride.rig.eggs.whole <= old ride.rig.eggs.whole
 
-  (stage, eggs, seconds) = (ride.jar.cream.stage, ride.eggs.whole, ride.seconds())
-  (distance, was_rising) = (ride.bicycle.distance, ride.jar.velocity.y > 0.0)
+  (stage, eggs, seconds) = (ride.jar.cream.stage, ride.rig.eggs.whole, ride.seconds())
+  (distance, was_rising) = (ride.rig.bicycle.distance, ride.jar.velocity.y > 0.0)
   ride.tick(controls)
 
   var happened = List<Happening>()
@@ -33,15 +33,15 @@ pub fn watch_tick(edit ride: Ride, controls: Controls, bell: Int) -> List<Happen
   if has_crested and stage != :butter { happened.push(:slosh(ride.jar.load.y / room)) }
   if ride.knock.length() > softest_thump { happened.push(:thump(ride.knock.length())) }
   if ride.jar.cream.stage != stage { happened.push(:new_stage(ride.jar.cream.stage)) }
-  if ride.eggs.whole != eggs { happened.push(:broken_egg) }
+  if ride.rig.eggs.whole != eggs { happened.push(:broken_egg) }
   if seconds < bell <= ride.seconds() { happened.push(:bell) }
   happened
 }
 
 // The kind of bump whose middle the front wheel has passed since the bicycle was at `distance`.
 fn bump_since(distance: F64, ride: Ride) -> Surface? {
-  (from, to) = (distance + wheelbase, ride.bicycle.distance + wheelbase)
-  surface = ride.road.surface(ride.bicycle.nearest_track(), to)
+  (from, to) = (distance + wheelbase, ride.rig.bicycle.distance + wheelbase)
+  surface = ride.road.surface(ride.rig.bicycle.nearest_track(), to)
   has_passed = (from / surface.spacing).round() != (to / surface.spacing).round()
   if surface != :smooth and has_passed { surface } else { none }
 }

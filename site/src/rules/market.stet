@@ -18,14 +18,14 @@ pub type EggCount = Int where 0 <= it <= eggs_packed
 pub data Delivery { stage: Stage, grams: Grams, eggs: EggCount, seconds: Size }
 
 pub fn delivery_of(ride: Ride) -> Delivery {
-  claim result.stage == ride.jar.cream.stage and result.eggs == ride.eggs.whole
+  claim result.stage == ride.jar.cream.stage and result.eggs == ride.rig.eggs.whole
   claim result.grams == ride.jar.cream.butter_grams() and result.seconds == ride.seconds()
   claim if result.stage == :butter { result.grams >= 100 } else { result.grams == 0 }
 
   Delivery {
     stage: ride.jar.cream.stage,
     grams: ride.jar.cream.butter_grams(),
-    eggs: ride.eggs.whole,
+    eggs: ride.rig.eggs.whole,
     seconds: ride.seconds(),
   }
 }

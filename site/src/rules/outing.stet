@@ -27,7 +27,9 @@ pub type Outing {
     if old @taken_at is not none { @taken_at == old @taken_at }
   }
   claim every method {
-    if @ride.eggs.whole > old @ride.eggs.whole { old @taken_at is none and @taken_at is not none }
+    if @ride.rig.eggs.whole > old @ride.rig.eggs.whole {
+      old @taken_at is none and @taken_at is not none
+    }
   }
   // It never wins back any time, and never turns the cream back.
   claim every method { @ride.ticks >= old @ride.ticks }
@@ -35,7 +37,8 @@ pub type Outing {
   claim every method {
     @ride.jar.cream.butter_grams() >= old @ride.jar.cream.butter_grams()
   }
-  // The way back is to two seconds before the break.
+  // The way back is to two seconds before the break. The claims in this file spell out two seconds
+  // as 480 ticks and three as 720, so that a slip in the code's constants can't change them too.
   claim if @latest_break is some(latest) {
     latest.ticks <= @ride.ticks and latest.way_back.snapshot.ticks == max(latest.ticks - 480, 0)
   }
@@ -46,10 +49,12 @@ pub type Outing {
   }
   // Until it's taken, going back loses no egg, and saves the one that broke.
   claim if @taken_at is none {
-    every index in 0..@recent.size { @recent[index].snapshot.eggs.whole >= @ride.eggs.whole }
+    every index in 0..@recent.size {
+      @recent[index].snapshot.rig.eggs.whole >= @ride.rig.eggs.whole
+    }
   }
   claim if @taken_at is none and @latest_break is some(latest) {
-    latest.way_back.snapshot.eggs.whole > @ride.eggs.whole
+    latest.way_back.snapshot.rig.eggs.whole > @ride.rig.eggs.whole
   }
 
 pub fn Outing.new(road: Road) -> Outing {
@@ -85,7 +90,7 @@ pub fn Outing.tick(edit self, controls: Controls, bell: Int) -> List<Happening> 
   }
 
   // Each break, and nothing else, makes a new offer.
-  claim if @ride.eggs.whole < old @ride.eggs.whole {
+  claim if @ride.rig.eggs.whole < old @ride.rig.eggs.whole {
     identical(@latest_break, some(Break { ticks: @ride.ticks, way_back: @recent[0] }))
   } else {
     identical(@latest_break, old @latest_break)
@@ -96,9 +101,9 @@ pub fn Outing.tick(edit self, controls: Controls, bell: Int) -> List<Happening> 
   if @recent.size == ticks_before_break { @recent.pop_front() }
   @recent.push_back(Waypoint { snapshot: @ride.snapshot(), track: controls.track })
 
-  eggs_before = @ride.eggs.whole
+  eggs_before = @ride.rig.eggs.whole
   happened = watch_tick(edit @ride, controls, bell)
-  if @ride.eggs.whole < eggs_before {
+  if @ride.rig.eggs.whole < eggs_before {
     @latest_break = Break { ticks: @ride.ticks, way_back: @recent[0] }
   }
 
@@ -110,7 +115,7 @@ pub fn Outing.take_second_try(edit self) -> Track? {
   claim result == (old @offer())?.track
   claim @ride.ticks == old @ride.ticks and identical(@ride.jar, old @ride.jar)
   claim if old @offer() is some(offered) {
-    @ride.is_as_in(offered.snapshot) and @ride.eggs.whole > old @ride.eggs.whole
+    @ride.is_as_in(offered.snapshot) and @ride.rig.eggs.whole > old @ride.rig.eggs.whole
   } else {
     identical(self, old self)
   }

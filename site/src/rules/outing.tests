@@ -17,10 +17,10 @@ fn Outing.break_an_egg(edit self, controls: Controls) {
 // She leans back down Mill Boardwalk until the pat is full, and sprints from 150 m.
 fn boardwalk_break() -> Outing {
   var outing = Outing(Road(:boardwalk))
-  while outing.ride.bicycle.distance < 150.0 {
+  while outing.ride.rig.bicycle.distance < 150.0 {
     _ = outing.tick(sitting_back, bell_seconds)
     expect outing.offer() is none and outing.take_second_try() is none
-    expect outing.ride.bicycle.distance < 140.0 or outing.ride.jar.cream.butter_grams() == 250
+    expect outing.ride.rig.bicycle.distance < 140.0 or outing.ride.jar.cream.butter_grams() == 250
   }
 
   outing.break_an_egg(sprinting)
@@ -29,14 +29,14 @@ fn boardwalk_break() -> Outing {
 
 test "a second try saves the egg and costs the seconds, and the delivery counts" {
   var outing = boardwalk_break()
-  expect outing.ride.bicycle.distance.is_near(156.0, 1.0)
+  expect outing.ride.rig.bicycle.distance.is_near(156.0, 1.0)
   expect (F64(outing.ride.ticks) / 240.0).is_near(51.0, 0.5)
   outing.ride_for(240, sitting_back)
   expect outing.take_second_try() == 1
-  expect outing.ride.bicycle.distance.is_near(148.0, 1.0)
-  expect outing.ride.bicycle.speed.is_near(3.3, 0.1)
+  expect outing.ride.rig.bicycle.distance.is_near(148.0, 1.0)
+  expect outing.ride.rig.bicycle.speed.is_near(3.3, 0.1)
   expect (F64(outing.ride.ticks) / 240.0).is_near(52.0, 0.5)
-  expect outing.ride.eggs.whole == 6 and outing.offer() is none
+  expect outing.ride.rig.eggs.whole == 6 and outing.offer() is none
 
   while not outing.ride.has_arrived() { _ = outing.tick(sitting_back, bell_seconds) }
   delivery = delivery_of(outing.ride)
@@ -49,7 +49,7 @@ test "there's no third try" {
   var outing = boardwalk_break()
   expect outing.take_second_try() == 1
   outing.break_an_egg(sprinting)
-  expect outing.take_second_try() is none and outing.ride.eggs.whole == 5
+  expect outing.take_second_try() is none and outing.ride.rig.eggs.whole == 5
 }
 
 test "the offer lasts until the very tick in which three seconds have passed" {
@@ -57,7 +57,7 @@ test "the offer lasts until the very tick in which three seconds have passed" {
   outing.ride_for(719, sitting_back)
   expect outing.offer() is not none
   outing.ride_for(1, sitting_back)
-  expect outing.take_second_try() is none and outing.ride.eggs.whole == 5
+  expect outing.take_second_try() is none and outing.ride.rig.eggs.whole == 5
 }
 
 test "arriving ends the offer" {
@@ -65,7 +65,7 @@ test "arriving ends the offer" {
   while not outing.ride.has_arrived() {
     was_on_offer = outing.offer() is not none
     _ = outing.tick(
-      if outing.ride.bicycle.distance < 235.0 { sitting_back } else { sprinting },
+      if outing.ride.rig.bicycle.distance < 235.0 { sitting_back } else { sprinting },
       bell_seconds,
     )
   }
@@ -84,10 +84,10 @@ test "after two breaks she goes back to before the latest, and the first egg sta
   }
 
   // Each is in the last tick before its moment.
-  expect breaks == [9599, 10_199] and outing.ride.eggs.whole == 4
+  expect breaks == [9599, 10_199] and outing.ride.rig.eggs.whole == 4
   expect outing.take_second_try() == 0
-  expect outing.ride.bicycle == then.bicycle
-  expect outing.ride.eggs.whole == 5 and outing.ride.ticks == 44 * 240
+  expect outing.ride.rig.bicycle == then.rig.bicycle
+  expect outing.ride.rig.eggs.whole == 5 and outing.ride.ticks == 44 * 240
 
   while not outing.ride.has_arrived() {
     _ = outing.tick(Controls { ..sitting_back, track: 0 }, bell_seconds)
@@ -116,11 +116,11 @@ test "however she rides, she and her trace go back as if the last ticks were str
     move = moves.get(clock / 40 % (moves.size + 1)) else sprinting
     controls = Controls { ..move, is_pedaling: true }
     (before, load) = (outing.ride.snapshot(), outing.ride.jar.load)
-    meter = before.bicycle.distance.floor().to_int_clamped().to_size_clamped()
+    meter = before.rig.bicycle.distance.floor().to_int_clamped().to_size_clamped()
     _ = outing.tick(controls, bell_seconds)
     clock += 1
     if not has_tried { plain.tick(controls) }
-    eggs_broken = before.eggs.whole - outing.ride.eggs.whole
+    eggs_broken = before.rig.eggs.whole - outing.ride.rig.eggs.whole
     if eggs_broken > 0 { broke_at = clock }
     slosh[meter] += micrometers_between(load, outing.ride.jar.load)
     steps.push(Step {
@@ -128,9 +128,9 @@ test "however she rides, she and her trace go back as if the last ticks were str
       track: controls.track,
       meter,
       sample: Sample {
-        surface: before.bicycle.surface_on(road),
+        surface: before.rig.bicycle.surface_on(road),
         stage: outing.ride.jar.cream.stage,
-        hardest_jolt: outing.ride.basket.jolt,
+        hardest_jolt: outing.ride.rig.basket.jolt,
         eggs_broken,
       },
     })
@@ -138,7 +138,7 @@ test "however she rides, she and her trace go back as if the last ticks were str
     is_recent = broke_at is some(tick) and clock - tick < 720
     is_on_offer = is_recent and not has_tried and not outing.ride.has_arrived()
     expect (outing.offer() is not none) == is_on_offer and outing.ride.ticks == clock
-    if clock % (4 * Int(beat) + 1) != 0 or 6 - outing.ride.eggs.whole < patience { continue }
+    if clock % (4 * Int(beat) + 1) != 0 or 6 - outing.ride.rig.eggs.whole < patience { continue }
     if not is_on_offer {
       expect outing.take_second_try() is none
       continue
@@ -148,9 +148,11 @@ test "however she rides, she and her trace go back as if the last ticks were str
     kept = (broke_at else panic("an egg has broken")) - 480
     then = steps[kept]
     expect outing.take_second_try() == then.track
-    expect outing.ride.bicycle == then.before.bicycle
-    expect outing.ride.basket == then.before.basket and outing.ride.eggs == then.before.eggs
-    expect outing.ride.lean_at_break == then.before.lean_at_break and outing.ride.jar == plain.jar
+    expect outing.ride.rig.bicycle == then.before.rig.bicycle
+    expect outing.ride.rig.basket == then.before.rig.basket
+      and outing.ride.rig.eggs == then.before.rig.eggs
+    expect outing.ride.rig.lean_at_break == then.before.rig.lean_at_break
+      and outing.ride.jar == plain.jar
     steps.truncate(kept)
     has_tried = true
   }

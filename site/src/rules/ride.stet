@@ -10,16 +10,30 @@ import ./ticks { ticks_per_second }
 import ./trace { Bookmark, Sample, Trace }
 import ./vector { Vector }
 
-pub type Ride {
-  pub readonly road: Road,
-  // The clock starts when the bicycle first moves.
-  pub readonly ticks: Size = 0,
+// The bicycle with its basket of eggs, which is what a second try puts back. The jar is no part of
+// it, since the cream never goes back. The basket is, or catching up with the bicycle would jolt
+// it.
+pub type Rig {
   pub readonly bicycle: Bicycle = Bicycle {},
-  pub readonly jar: Jar = Jar(),
   pub readonly basket: Basket = Basket {},
   pub readonly eggs: Eggs = Eggs(),
   // This is how she was leaning when the latest egg broke.
   pub readonly lean_at_break: F64 = 0.0,
+}
+  // The gauge goes on warning long enough to be seen: for half a second after a break, which is
+  // until a quarter of a second of the sparing is left.
+  claim if @eggs.settling_ticks > ticks_per_second / 4 { @basket.needle > jolt_limit }
+  // The two countdowns keep step, which carries that from one tick to the next.
+  claim @eggs.settling_ticks <= @basket.warning_ticks + ticks_per_second / 4
+  // However the lump knocks her about, she's between the verges, on one of the three tracks.
+  claim -0.49 <= @bicycle.across <= 2.49
+
+pub type Ride {
+  pub readonly road: Road,
+  // The clock starts when the bicycle first moves.
+  pub readonly ticks: Size = 0,
+  pub readonly rig: Rig = Rig {},
+  pub readonly jar: Jar = Jar(),
   pub readonly trace: Trace = Trace(),
   // This is how the lump struck the glass in the latest tick.
   pub readonly knock: Vector = Vector {},
@@ -40,44 +54,39 @@ pub type Ride {
   // The trace is never ahead of the cream.
   claim every sample in @trace.samples { Int(sample.stage) <= Int(@jar.cream.stage) }
   // An egg breaks only when the basket's own jolt passes the marked limit.
-  claim every method { @eggs.whole >= old @eggs.whole or @basket.jolt > jolt_limit }
+  claim every method {
+    @rig.eggs.whole >= old @rig.eggs.whole or @rig.basket.jolt > jolt_limit
+  }
   // Going back swaps the basket and its eggs for earlier ones, and is no jolt.
-  claim every method except [go_back_to] { is_true_jolt(old @basket, @basket) }
-  claim every method except [go_back_to] { 0 <= old @eggs.whole - @eggs.whole <= 1 }
+  claim every method except [go_back_to] { is_true_jolt(old @rig.basket, @rig.basket) }
+  claim every method except [go_back_to] { 0 <= old @rig.eggs.whole - @rig.eggs.whole <= 1 }
   // The needle hides no jolt, and rises only to one that happened.
   claim every method except [go_back_to] {
-    @basket.jolt <= @basket.needle <= max(old @basket.needle, @basket.jolt)
+    @rig.basket.jolt <= @rig.basket.needle <= max(old @rig.basket.needle, @rig.basket.jolt)
   }
   // Nobody loses an egg while the gauge says that all is well.
   claim every method {
-    if @basket.needle <= jolt_limit { @eggs.whole >= old @eggs.whole }
+    if @rig.basket.needle <= jolt_limit { @rig.eggs.whole >= old @rig.eggs.whole }
   }
-  // The gauge goes on warning long enough to be seen: for half a second after a break, which is
-  // until a quarter of a second of the sparing is left.
-  claim if @eggs.settling_ticks > ticks_per_second / 4 { @basket.needle > jolt_limit }
-  // The two countdowns keep step, which carries that from one tick to the next.
-  claim @eggs.settling_ticks <= @basket.warning_ticks + ticks_per_second / 4
-  // However the lump knocks her about, she's between the verges, on one of the three tracks.
-  claim -0.49 <= @bicycle.across <= 2.49
 
 pub fn Ride.new(road: Road) -> Ride {
-  claim result.is_unshaken() and result.jar.cream.churning == 0 and result.eggs.whole == 6
+  claim result.is_unshaken() and result.jar.cream.churning == 0 and result.rig.eggs.whole == 6
 
   Ride { road }
 }
 
-pub fn Ride.has_arrived(self) -> Bool { @bicycle.distance >= @road.length() }
+pub fn Ride.has_arrived(self) -> Bool { @rig.bicycle.distance >= @road.length() }
 
 pub fn Ride.seconds(self) -> Size { @ticks / ticks_per_second }
 
 pub fn Ride.meters_to_go(self) -> Int {
-  (@road.length() - @bicycle.distance).ceil().to_int_clamped(low: 0)
+  (@road.length() - @rig.bicycle.distance).ceil().to_int_clamped(low: 0)
 }
 
-pub fn Ride.is_on_smooth_ground(self) -> Bool { @bicycle.is_on_smooth_ground(@road) }
+pub fn Ride.is_on_smooth_ground(self) -> Bool { @rig.bicycle.is_on_smooth_ground(@road) }
 
 pub spec fn Ride.is_unshaken(self) -> Bool {
-  @bicycle.is_level() and @jar.is_still() and @basket.is_still()
+  @rig.bicycle.is_level() and @jar.is_still() and @rig.basket.is_still()
 }
 
 pub fn Ride.tick(edit self, controls: Controls) {
@@ -88,39 +97,39 @@ pub fn Ride.tick(edit self, controls: Controls) {
   )
 
   // Smooth speed earns nothing.
-  claim if @bicycle.is_gliding() and old @jar.is_still() {
+  claim if @rig.bicycle.is_gliding() and old @jar.is_still() {
     @jar.is_still() and identical(@jar.cream, old @jar.cream)
   }
 
   // That goes for any slosh that has died away, in any stage.
-  claim if @bicycle.is_nearly_gliding() and old @jar.is_settled() {
+  claim if @rig.bicycle.is_nearly_gliding() and old @jar.is_settled() {
     @jar.is_settled() and identical(@jar.cream, old @jar.cream)
   }
 
   // Smooth ground sets nothing moving, whatever her speed, lean or steering, and on any hill.
   claim if old @is_unshaken() and @is_on_smooth_ground() {
-    @is_unshaken() and @bicycle.is_gliding() and @basket.jolt == 0
+    @is_unshaken() and @rig.bicycle.is_gliding() and @rig.basket.jolt == 0
   }
 
   // Below 1 m/s, each track that she crosses takes at least a quarter of a meter of road.
-  claim if old @bicycle.speed < 1.0 { is_gentle_steering(old @bicycle, @bicycle) }
+  claim if old @rig.bicycle.speed < 1.0 { is_gentle_steering(old @rig.bicycle, @rig.bicycle) }
 
   // A jolt over 3.0 G does break an egg, unless they're being spared after a break.
-  claim (@eggs.whole < old @eggs.whole)
-    == (@basket.jolt > 30 and old @eggs.whole > 0 and old @eggs.settling_ticks == 0)
+  claim (@rig.eggs.whole < old @rig.eggs.whole)
+    == (@rig.basket.jolt > 30 and old @rig.eggs.whole > 0 and old @rig.eggs.settling_ticks == 0)
 
   // They're spared for three quarters of a second of the ride, however gentle or rough it is.
-  claim @eggs.settling_ticks
-    == if @eggs.whole < old @eggs.whole {
+  claim @rig.eggs.settling_ticks
+    == if @rig.eggs.whole < old @rig.eggs.whole {
       ticks_per_second * 3 / 4
     } else {
-      max(old @eggs.settling_ticks - 1, 0)
+      max(old @rig.eggs.settling_ticks - 1, 0)
     }
 
   // How she leans after a break doesn't change what's remembered of it.
   claim identical(
-    @lean_at_break,
-    if @eggs.whole < old @eggs.whole { @bicycle.lean } else { old @lean_at_break },
+    @rig.lean_at_break,
+    if @rig.eggs.whole < old @rig.eggs.whole { @rig.bicycle.lean } else { old @rig.lean_at_break },
   )
 
   // Once it has started, the clock counts every tick, wherever she is.
@@ -131,67 +140,56 @@ pub fn Ride.tick(edit self, controls: Controls) {
     (@trace.meter_reaching(stage) is not none) == (Int(stage) <= Int(@jar.cream.stage))
   }
 
-  meter = @bicycle.distance.floor().to_int_clamped().to_size_clamped()
-  surface = @bicycle.surface_on(@road)
-  (load_before, eggs_before) = (@jar.load, @eggs.whole)
+  meter = @rig.bicycle.distance.floor().to_int_clamped().to_size_clamped()
+  surface = @rig.bicycle.surface_on(@road)
+  (load_before, eggs_before) = (@jar.load, @rig.eggs.whole)
 
-  @bicycle.roll(@road, controls)
-  if @ticks > 0 or @bicycle.distance > 0.0 { @ticks += 1 }
-  @knock = @jar.shake(@bicycle.rack_acceleration())
-  @bicycle.take_knock(@knock)
+  @rig.bicycle.roll(@road, controls)
+  if @ticks > 0 or @rig.bicycle.distance > 0.0 { @ticks += 1 }
+  @knock = @jar.shake(@rig.bicycle.rack_acceleration())
+  @rig.bicycle.take_knock(@knock)
 
   // Without this step, the proof about smooth ground takes a long search.
-  prove if old @is_unshaken() and @is_on_smooth_ground() { @bicycle.is_level() and @jar.is_still() }
-  @basket.follow(@bicycle.front)
-  @eggs.feel(@basket.jolt)
-  if @eggs.whole < eggs_before { @lean_at_break = @bicycle.lean }
+  prove if old @is_unshaken() and @is_on_smooth_ground() {
+    @rig.bicycle.is_level() and @jar.is_still()
+  }
+
+  @rig.basket.follow(@rig.bicycle.front)
+  @rig.eggs.feel(@rig.basket.jolt)
+  if @rig.eggs.whole < eggs_before { @rig.lean_at_break = @rig.bicycle.lean }
 
   @trace.note(meter, Sample {
     surface,
     stage: @jar.cream.stage,
     slosh: micrometers_between(load_before, @jar.load),
-    hardest_jolt: @basket.jolt,
-    eggs_broken: eggs_before - @eggs.whole,
+    hardest_jolt: @rig.basket.jolt,
+    eggs_broken: eggs_before - @rig.eggs.whole,
   })
 }
 
-// What a second try puts back, as it was at `ticks`. The jar is no part of it, since the cream
-// never goes back. The basket is, or catching up with the bicycle would jolt it.
+// A moment of a ride that she can go back to, and its place in the trace.
 pub type Snapshot {
   pub readonly ticks: Size,
-  pub readonly bicycle: Bicycle,
-  pub readonly basket: Basket,
-  pub readonly eggs: Eggs,
-  pub readonly lean_at_break: F64,
+  pub readonly rig: Rig,
   pub readonly bookmark: Bookmark,
 }
-  // These were true of the ride, and have to be again when it goes back.
-  claim if @eggs.settling_ticks > ticks_per_second / 4 { @basket.needle > jolt_limit }
-  claim @eggs.settling_ticks <= @basket.warning_ticks + ticks_per_second / 4
-  claim -0.49 <= @bicycle.across <= 2.49
 
 pub fn Ride.snapshot(self) -> Snapshot {
   claim result.ticks == @ticks and @is_as_in(result)
 
-  Snapshot {
-    ticks: @ticks,
-    bicycle: @bicycle,
-    basket: @basket,
-    eggs: @eggs,
-    lean_at_break: @lean_at_break,
-    bookmark: @trace.bookmark(),
-  }
+  Snapshot { ticks: @ticks, rig: @rig, bookmark: @trace.bookmark() }
 }
 
+// This names the parts for itself, so the claims would notice if one were taken out of the rig.
 pub spec fn Ride.is_as_in(self, snapshot: Snapshot) -> Bool {
-  identical(@bicycle, snapshot.bicycle)
-    and identical(@basket, snapshot.basket)
-    and identical(@eggs, snapshot.eggs)
-    and identical(@lean_at_break, snapshot.lean_at_break)
+  identical(@rig.bicycle, snapshot.rig.bicycle)
+    and identical(@rig.basket, snapshot.rig.basket)
+    and identical(@rig.eggs, snapshot.rig.eggs)
+    and identical(@rig.lean_at_break, snapshot.rig.lean_at_break)
 }
 
 pub fn Ride.go_back_to(edit self, then: Snapshot) {
-  proved require then.eggs.whole >= @eggs.whole
+  proved require then.rig.eggs.whole >= @rig.eggs.whole
 
   claim @is_as_in(then)
   claim @ticks == old @ticks and identical(@jar, old @jar) and @road == old @road
@@ -199,10 +197,7 @@ pub fn Ride.go_back_to(edit self, then: Snapshot) {
   // The trace still tells of all the churning, and of each stage.
   claim @trace.is_churned_like(old @trace)
 
-  @bicycle = then.bicycle
-  @basket = then.basket
-  @eggs = then.eggs
-  @lean_at_break = then.lean_at_break
+  @rig = then.rig
   @trace.go_back_to(then.bookmark)
 }
 
@@ -215,9 +210,9 @@ pub fn Ride.after_tick(self, controls: Controls) -> Ride {
 // The lean is here because it sets how a bounce dies away.
 spec fn are_shaken_alike(one: Ride, other: Ride) -> Bool {
   identical(one.jar, other.jar)
-    and identical(one.bicycle.rear, other.bicycle.rear)
-    and identical(one.bicycle.front, other.bicycle.front)
-    and identical(one.bicycle.lean, other.bicycle.lean)
+    and identical(one.rig.bicycle.rear, other.rig.bicycle.rear)
+    and identical(one.rig.bicycle.front, other.rig.bicycle.front)
+    and identical(one.rig.bicycle.lean, other.rig.bicycle.lean)
 }
 
 // However hard the load is still sloshing, smooth ground gives one rider just what it gives
@@ -236,10 +231,10 @@ pub proof fn smooth_speed_earns_nothing(one: Ride, other: Ride, hers: Controls, 
 // In a tick in which she covers no road, the track that she has picked makes no difference to the
 // jar, the basket or anything else.
 pub proof fn steering_at_a_standstill_does_nothing(ride: Ride, controls: Controls, track: Track) {
-  require ride.bicycle.speed < 1.0
+  require ride.rig.bicycle.speed < 1.0
 
   spec steered = Controls { ..controls, track }
   claim if ride.after_tick(controls) returns next and ride.after_tick(steered) returns other_next {
-    if next.bicycle.distance == ride.bicycle.distance { identical(next, other_next) }
+    if next.rig.bicycle.distance == ride.rig.bicycle.distance { identical(next, other_next) }
   }
 }

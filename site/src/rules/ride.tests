@@ -12,21 +12,21 @@ test "nothing that she does on a smooth track churns the cream" (moves: List<(Bo
   var ride = Ride(Road(:lane)), tick = 0
 
   // The lane's near track is smooth for 39 meters.
-  while ride.bicycle.distance + wheelbase < 38.9 {
+  while ride.rig.bicycle.distance + wheelbase < 38.9 {
     (is_pedaling, lean) = moves.get(tick / 40) else (true, Lean.forward)
     tick += 1
     ride.tick(Controls { is_pedaling, lean, track: 2 })
   }
 
-  expect ride.jar.cream.churning == 0 and ride.eggs.whole == 6
+  expect ride.jar.cream.churning == 0 and ride.rig.eggs.whole == 6
 }
 
 test "steering onto a smooth track doesn't catch the bumps of the one beyond it" {
   var ride = Ride(Road(:lane))
 
   // From 12 to 24 meters, only the lane's far track has cobbles.
-  while ride.bicycle.distance < 11.0 { ride.tick(Controls { is_pedaling: true, track: 2 }) }
-  while ride.bicycle.distance + wheelbase < 23.9 {
+  while ride.rig.bicycle.distance < 11.0 { ride.tick(Controls { is_pedaling: true, track: 2 }) }
+  while ride.rig.bicycle.distance + wheelbase < 23.9 {
     ride.tick(Controls { is_pedaling: true, track: 1 })
   }
 
@@ -44,11 +44,11 @@ test "weaving between two smooth tracks shakes nothing, on any stretch of any ro
     for index, patch in road.patches(far) {
       if patch != :smooth or road.patches(far + 1)[index] != :smooth { continue }
       start = F64(index) * patch_length
-      var ride = Ride { road, bicycle: Bicycle { distance: start } }
-      while ride.bicycle.distance + wheelbase < start + patch_length - 0.1 {
+      var ride = Ride { road, rig: Rig { bicycle: Bicycle { distance: start } } }
+      while ride.rig.bicycle.distance + wheelbase < start + patch_length - 0.1 {
         // She sets out from the middle track, and crawls so as to have time to come back.
         track = if ride.ticks / ticks_per_turn % 2 == 0 { 2 * far } else { 1 }
-        ride.tick(Controls { is_pedaling: ride.bicycle.speed < pace, track })
+        ride.tick(Controls { is_pedaling: ride.rig.bicycle.speed < pace, track })
       }
 
       expect ride.jar.is_still() and ride.jar.cream.churning == 0
@@ -73,7 +73,7 @@ test "the claims about smooth ground apply to a good part of every stage of a ri
 fn off_the_bumps(stage: Stage) -> Ride {
   var ride = Ride(Road(:boardwalk))
   while ride.jar.cream.percent_through(stage) < 10 { ride.tick(Controls { is_pedaling: true }) }
-  ride.bicycle.distance = -1000.0
+  ride.rig.bicycle.distance = -1000.0
   ride
 }
 
@@ -87,7 +87,7 @@ test "on smooth ground any slosh settles, however she rides" (stage: Stage, move
   for tick in 0..25 * ticks_per_second {
     ride.tick(moves.get(tick / ticks_per_move % (moves.size + 1)) else sprint)
     if tick >= 20 * ticks_per_second {
-      expect ride.jar.is_settled() and ride.bicycle.is_nearly_gliding()
+      expect ride.jar.is_settled() and ride.rig.bicycle.is_nearly_gliding()
     }
   }
 
@@ -97,16 +97,16 @@ test "on smooth ground any slosh settles, however she rides" (stage: Stage, move
 test "a skillful rider brings all the butter and all the eggs within a minute" {
   ride = ride_to_market(Road(each(Country.lane, Country.boardwalk, Country.wood)), skillful)
   expect ride.jar.cream.butter_grams() == 250
-  expect ride.eggs.whole == 6
+  expect ride.rig.eggs.whole == 6
   expect ride.ticks < 60 * ticks_per_second
 }
 
 test "no one way of sitting does everything" {
   road = Road(each(Country.lane, Country.boardwalk, Country.wood))
   expect steadily(road, :back).ticks > 60 * ticks_per_second
-  expect steadily(road, :forward).eggs.whole == 0
+  expect steadily(road, :forward).rig.eggs.whole == 0
   upright = steadily(road, :upright)
-  expect upright.eggs.whole < 6 or upright.jar.cream.butter_grams() < 250
+  expect upright.rig.eggs.whole < 6 or upright.jar.cream.butter_grams() < 250
 }
 
 test "a beginner who only pedals down the lane still hears the cream break" {
@@ -117,7 +117,7 @@ test "the lump knocks the bicycle off its line, and cream never does" {
   var ride = Ride(Road(:boardwalk)), widest_swerve = 0.0
   while not ride.has_arrived() {
     ride.tick(Controls { is_pedaling: true })
-    widest_swerve = max(widest_swerve, (ride.bicycle.across - 1.0).abs())
+    widest_swerve = max(widest_swerve, (ride.rig.bicycle.across - 1.0).abs())
     expect ride.jar.cream.stage == :butter or widest_swerve == 0.0
   }
 
@@ -129,10 +129,10 @@ test "the lump and the bicycle don't keep shaking each other once she has stoppe
   while ride.knock.length() < 0.5 { ride.tick(skillful(ride)) }
   rest = Controls { lean: each(Lean.back, Lean.upright, Lean.forward) }
   for _ in 0..20 * ticks_per_second { ride.tick(rest) }
-  (churning, distance) = (ride.jar.cream.churning, ride.bicycle.distance)
+  (churning, distance) = (ride.jar.cream.churning, ride.rig.bicycle.distance)
   for _ in 0..10 * ticks_per_second { ride.tick(rest) }
   expect ride.jar.cream.churning == churning and churning < Stage.butter.ends_at
-  expect ride.bicycle.distance == distance
+  expect ride.rig.bicycle.distance == distance
 }
 
 test "however she rides, she stays on the road" (road: Road, moves: List<Controls>) {
@@ -140,8 +140,8 @@ test "however she rides, she stays on the road" (road: Road, moves: List<Control
   for controls in moves {
     for _ in 0..ticks_per_second {
       ride.tick(controls)
-      expect -0.5 < ride.bicycle.across < 2.5
-      expect ride.bicycle.rear.height.abs() < 1.0 and ride.bicycle.front.height.abs() < 1.0
+      expect -0.5 < ride.rig.bicycle.across < 2.5
+      expect ride.rig.bicycle.rear.height.abs() < 1.0 and ride.rig.bicycle.front.height.abs() < 1.0
     }
   }
 }
@@ -151,16 +151,16 @@ test "the lump doesn't knock her off the road as she sprints along its edge" {
   sprint = Controls { is_pedaling: true, lean: :forward, track: 2 }
   var ride = Ride(Road(:wood))
   while not ride.has_arrived() {
-    ride.tick(if ride.bicycle.distance < 120.0 { churn } else { sprint })
-    expect ride.bicycle.across < 2.5
+    ride.tick(if ride.rig.bicycle.distance < 120.0 { churn } else { sprint })
+    expect ride.rig.bicycle.across < 2.5
   }
 }
 
 test "steering on and off a root at a standstill churns nothing" {
   var ride = Ride(Road(:wood))
   for _ in 0..4 * ticks_per_second { ride.tick(Controls { is_pedaling: true }) }
-  while ride.bicycle.speed > 0.0 { ride.tick(Controls {}) }
-  expect ride.bicycle.distance.is_near(14.3, 0.1)
+  while ride.rig.bicycle.speed > 0.0 { ride.tick(Controls {}) }
+  expect ride.rig.bicycle.distance.is_near(14.3, 0.1)
 
   // She taps ↑ and ↓ in turn, four times a second.
   var untapped = copy ride
@@ -170,19 +170,19 @@ test "steering on and off a root at a standstill churns nothing" {
   }
 
   expect ride.jar.cream.stage == :runny and ride.jar.cream.churning == untapped.jar.cream.churning
-  expect ride.bicycle.across == 1.0 and ride.eggs.whole == 6
+  expect ride.rig.bicycle.across == 1.0 and ride.rig.eggs.whole == 6
 }
 
 test "cream that's churned on one spot has all its stages in the trace" {
   var ride = Ride(Road(:wood))
-  while ride.bicycle.distance < 12.5 {
-    ride.tick(Controls { is_pedaling: ride.bicycle.speed < 0.6 })
+  while ride.rig.bicycle.distance < 12.5 {
+    ride.tick(Controls { is_pedaling: ride.rig.bicycle.speed < 0.6 })
   }
 
   // She stops, and somebody bounces the rack for her.
   while ride.jar.cream.stage != :butter {
     expect ride.seconds() < 300
-    if ride.ticks % 60 == 0 { ride.bicycle.rear.climb += 1.0 }
+    if ride.ticks % 60 == 0 { ride.rig.bicycle.rear.climb += 1.0 }
     ride.tick(Controls {})
   }
 
@@ -197,11 +197,11 @@ test "going back to before the cream broke leaves it butter, and the basket feel
   while ride.jar.cream.stage != :butter { ride.tick(pedal) }
   (jar, ticks) = (ride.jar, ride.ticks)
   ride.go_back_to(earlier.snapshot())
-  expect ride.jar == jar and ride.ticks == ticks and ride.bicycle == earlier.bicycle
+  expect ride.jar == jar and ride.ticks == ticks and ride.rig.bicycle == earlier.rig.bicycle
 
   ride.tick(pedal)
   earlier.tick(pedal)
-  expect ride.basket == earlier.basket
+  expect ride.rig.basket == earlier.rig.basket
 }
 
 test "the clock runs on even if she goes back to the very start, and stands there" {
@@ -210,5 +210,5 @@ test "the clock runs on even if she goes back to the very start, and stands ther
   for _ in 0..ticks_per_second { ride.tick(Controls { is_pedaling: true }) }
   ride.go_back_to(start)
   for _ in 0..ticks_per_second { ride.tick(Controls {}) }
-  expect ride.bicycle.distance == 0.0 and ride.ticks == 2 * ticks_per_second
+  expect ride.rig.bicycle.distance == 0.0 and ride.ticks == 2 * ticks_per_second
 }

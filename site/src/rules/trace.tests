@@ -25,7 +25,7 @@ test "a ride's trace accounts for every meter, every egg and all of the churning
   ride = ride_to_market(Road(:wood), _ => Controls { is_pedaling: true })
   samples = ride.trace.samples
   expect samples.size == 180
-  expect ride.trace.meters_of_breaks().size == 6 - ride.eggs.whole
+  expect ride.trace.meters_of_breaks().size == 6 - ride.rig.eggs.whole
   for meter, sample in samples { expect sample.surface == ride.road.surface(1, F64(meter)) }
 
   // Part of one tick's movement is dropped at the end of each stage.

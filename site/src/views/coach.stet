@@ -12,7 +12,7 @@ const meters_of_regret = 15
 const halfway_back = -0.5
 
 pub view Coach() {
-  live eggs_on_offer = game.outing.offer()?.snapshot.eggs.whole
+  live eggs_on_offer = game.outing.offer()?.snapshot.rig.eggs.whole
   live advice = match game.order {
     none => ordinary_advice(game.ride)
     some(order) => advice_for_order(game.ride, order, @eggs_on_offer)
@@ -63,8 +63,8 @@ fn advice_on_riding(ride: Ride) -> Text? {
   }
 
   if not has_just_broken_egg(ride) { return none }
-  if ride.eggs.whole == 0 { return "That was the last egg. Now there’s nothing to lose." }
-  if ride.lean_at_break < halfway_back {
+  if ride.rig.eggs.whole == 0 { return "That was the last egg. Now there’s nothing to lose." }
+  if ride.rig.lean_at_break < halfway_back {
     return "Too hard, even leaning back! Steer ↑ ↓ around the biggest bumps."
   }
 

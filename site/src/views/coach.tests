@@ -62,16 +62,16 @@ test "a rider who was upright is told to lean back, even once she has" with test
 fn ride_with_coach(road: Road, choose: fn(Int) -> Controls) -> List<F64> {
   var ride = Ride(road), leans = List<F64>(), broke_at = 0.0
   while not ride.has_arrived() {
-    eggs = ride.eggs.whole
+    eggs = ride.rig.eggs.whole
     ride.tick(Controls { ..choose(ride.ticks), is_pedaling: true })
-    if ride.eggs.whole < eggs {
-      leans.push(ride.bicycle.lean)
-      broke_at = ride.bicycle.distance
+    if ride.rig.eggs.whole < eggs {
+      leans.push(ride.rig.bicycle.lean)
+      broke_at = ride.rig.bicycle.distance
     }
 
     lean = leans.last() else continue
-    if ride.bicycle.distance > broke_at + 10.0 { continue }
-    if ride.eggs.whole == 0 {
+    if ride.rig.bicycle.distance > broke_at + 10.0 { continue }
+    if ride.rig.eggs.whole == 0 {
       expect ordinary_advice(ride).starts_with("That was the last egg.")
     } else {
       expect ordinary_advice(ride) == (if lean < -0.5 { steer_around } else { lean_back })
@@ -142,7 +142,7 @@ fn ride_order_with_coach(order: Order, choose: fn(Int) -> Controls) -> List<Text
     ordinary = ordinary_advice(ride)
     expected: Text = if jar > most {
       overdone
-    } else if ride.eggs.whole < order.day.eggs {
+    } else if ride.rig.eggs.whole < order.day.eggs {
       too_few_eggs
     } else if ride.seconds() >= order.bell() {
       too_late
@@ -231,7 +231,7 @@ test "a second try is suggested only in place of too few eggs, before the bell, 
     move = moves.get(outing.ride.ticks / 400 % (moves.size + 1)) else Controls {}
     _ = outing.tick(Controls { ..move, is_pedaling: true }, order.bell())
     if outing.ride.ticks % 20 != 0 { continue }
-    eggs = outing.offer()?.snapshot.eggs.whole else continue
+    eggs = outing.offer()?.snapshot.rig.eggs.whole else continue
     usual = advice_for_order(outing.ride, order, none)
     helps =
       usual == too_few_eggs and eggs >= order.day.eggs and outing.ride.seconds() < order.bell()
@@ -242,11 +242,11 @@ test "a second try is suggested only in place of too few eggs, before the bell, 
 test "no second try is suggested for an overdone jar, or once the bell rings" {
   var ride = Ride(Road(:wood))
   while ride.seconds() < 52 {
-    if ride.eggs.whole < 6 {
+    if ride.rig.eggs.whole < 6 {
       expect advice_for_order(ride, Order { week: 1, day: :saturday }, 6) == take_it
     }
 
-    ride.tick(Controls { is_pedaling: ride.bicycle.distance < 150.0 })
+    ride.tick(Controls { is_pedaling: ride.rig.bicycle.distance < 150.0 })
   }
 
   expect [Day.saturday, Day.thursday].map(day => {

@@ -56,11 +56,11 @@ fn wanted_part(wanted: Wanted, stage: Stage) -> (Int, Int)? {
 }
 
 view BasketGauge() {
-  live needle = game.ride.basket.needle
+  live needle = game.ride.rig.basket.needle
 
   <section class="panel gauge basket" class.over={@needle > jolt_limit} aria-label="The basket">
     <Canvas class="close-up" aria-label="Inside the basket" on.paint={draw_basket(value.pen)}/>
-    <h2>{game.ride.eggs.whole.with_noun("egg")}</h2>
+    <h2>{game.ride.rig.eggs.whole.with_noun("egg")}</h2>
     <div class="bar">
       <div class="needle" style.width="{percent_along(@needle)}%"></div>
       <span class="limit" style.left="{percent_along(jolt_limit)}%"></span>
@@ -81,6 +81,6 @@ fn draw_jar(pen: Pen) {
 }
 
 fn draw_basket(pen: Pen) {
-  whole = game.ride.eggs.whole
-  pen.place(close_up(pen, 0.88 - game.ride.basket.height), () => cargo.draw_basket(pen, whole))
+  whole = game.ride.rig.eggs.whole
+  pen.place(close_up(pen, 0.88 - game.ride.rig.basket.height), () => cargo.draw_basket(pen, whole))
 }

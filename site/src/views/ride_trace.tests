@@ -19,12 +19,12 @@ test "the trace is below the stall, and shows what happened on the ride" with te
   var breaks = List<Int>()
   var jolts = List.filled(180, 0)
   while not ride.has_arrived() {
-    meter = ride.bicycle.distance.floor().to_int_clamped()
-    (stage, eggs) = (ride.jar.cream.stage, ride.eggs.whole)
+    meter = ride.rig.bicycle.distance.floor().to_int_clamped()
+    (stage, eggs) = (ride.jar.cream.stage, ride.rig.eggs.whole)
     ride.tick(Controls { is_pedaling: true })
     if ride.jar.cream.stage != stage { story.push("{ride.jar.cream.stage.label} from {meter} m") }
-    if ride.eggs.whole != eggs { breaks.push(meter) }
-    jolts[meter] = max(jolts[meter], ride.basket.jolt)
+    if ride.rig.eggs.whole != eggs { breaks.push(meter) }
+    jolts[meter] = max(jolts[meter], ride.rig.basket.jolt)
   }
 
   tab = start_ride(road: "Oak Hollow")

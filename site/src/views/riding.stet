@@ -71,7 +71,11 @@ view Progress() {
     <p>
       <span class="meters"><b>"{game.ride.meters_to_go()} m"</b>" to market"</span>
       <span role="timer" class.late={@seconds_early <= 10}>
-        if @seconds_early > 0 { "Bell in " <b>"{@seconds_early} s"</b> } else { "The bell has rung" }
+        if @seconds_early > 0 {
+          "Bell in " <b>"{@seconds_early} s"</b>
+        } else {
+          "The bell has rung"
+        }
       </span>
     </p>
     <Canvas

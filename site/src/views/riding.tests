@@ -10,7 +10,8 @@ test "as a ride begins, its controls and any order's terms are in sight, and hid
   is_order = each(false, true)
   tab = if is_order { start_order("Wednesday") } else { start_ride() }
   if is_order {
-    expect text_of(tab, ".ride-terms") == "Grocer: Butter, 150 to 200 g · At least 5 eggs · Bell at 52 s"
+    expect text_of(tab, ".ride-terms")
+      == "Grocer: Butter, 150 to 200 g · At least 5 eggs · Bell at 52 s"
   }
 
   for (width, height) in common_windows {
