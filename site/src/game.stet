@@ -30,11 +30,8 @@ pub var week: Week = 1
 // She can't steer until she rolls, so meanwhile the road shows which track she has picked.
 pub live marked_track: Track? = {
   track = controls.current.track
-  if @phase is :riding | :paused and @ride.rig.bicycle.is_standing_off(track) {
-    track
-  } else {
-    none
-  }
+  is_under_way = @phase is :riding | :paused
+  if is_under_way and @ride.rig.bicycle.is_standing_off(track) { track } else { none }
 }
 
 // Puts a fresh jar and basket at the start of a road.

@@ -11,8 +11,7 @@ import ./trace { Bookmark, Sample, Trace }
 import ./vector { Vector }
 
 // The bicycle with its basket of eggs, which is what a second try puts back. The jar is no part of
-// it, since the cream never goes back. The basket is, or catching up with the bicycle would jolt
-// it.
+// it, since the cream never goes back. A basket that was left behind would be jolted to catch up.
 pub type Rig {
   pub readonly bicycle: Bicycle = Bicycle {},
   pub readonly basket: Basket = Basket {},
