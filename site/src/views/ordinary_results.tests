@@ -3,6 +3,7 @@ import ../helpers/playing {
   color_in, hold_to_market, ride_again, row_of_marker, start_ride, text_of,
 }
 
+// This is the first ride in README.md.
 test "holding Space down Dairy Lane brings a small pat and every egg" with test_tabs {
   set_time_limit(120s)
   tab = start_ride()
@@ -11,7 +12,8 @@ test "holding Space down Dairy Lane brings a small pat and every egg" with test_
     == "“Real butter! Is there any more of it?” | Dairy Lane in 56 seconds"
   expect text_of(tab, "dt") == "Butter, 146 g at 2p | 6 eggs at 40p | Tip, 4 s early at 5p | Total"
   expect text_of(tab, "dd") == "£2.92 | £2.40 | £0.20 | £5.52"
-  expect text_of(tab, ".won") == "Every egg whole | Butter before the bell"
+  expect text_of(tab, ".record, .won")
+    == "That’s your best on this road. | Every egg whole | Butter before the bell"
 }
 
 test "a poorer ride is reminded of the best on its road" with test_tabs {
